@@ -21,8 +21,11 @@ pub fn Denomination.is_coin(self) -> Bool { @centavos <= 100 }
 
 pub fn Denomination.pack_worth(self) -> Int { @centavos * @pack_size }
 
+// The limit is far beyond any till. It's there so that a total can't overflow.
+pub type Count = Int where 0 <= it <= 1_000_000_000
+
 // A number of each note and coin, such as a drawer's contents or a customer's change.
-pub data Cash { counts: [Size; 12] = [0; 12] }
+pub data Cash { counts: [Count; 12] = [0; 12] }
 
 pub fn Cash.of(pieces: [Denomination]) -> Cash {
   var cash = Cash {}
@@ -30,7 +33,7 @@ pub fn Cash.of(pieces: [Denomination]) -> Cash {
   cash
 }
 
-pub fn Cash.count(self, kind: Denomination) -> Size { @counts[Int(kind)] }
+pub fn Cash.count(self, kind: Denomination) -> Count { @counts[Int(kind)] }
 
 pub fn Cash.add(edit self, kind: Denomination, count: Size) { @counts[Int(kind)] += count }
 
