@@ -1,0 +1,142 @@
+// A mix is one way to divide the float among notes and rolls of coins.
+import json { Json }
+import ./money { Cash, Denomination }
+import ./search { Pile }
+
+// The float, in whole reais. The tray has room for any amount in this range.
+pub type Amount = Int where 1 <= it <= 2_000, "Enter whole reais, from 1 to 2000."
+
+pub type Packs = Int where 0 <= it <= 60
+
+pub const compartments = Denomination.all.filter(kind => kind.room > 0)
+
+// How many packs there are of each denomination.
+type Tray = [Packs; 12]
+
+fn total_of(packs: Tray) -> Int {
+  Denomination.all.sum(kind => packs[Int(kind)] * kind.pack_worth())
+}
+
+fn has_room_for(packs: Tray) -> Bool { Denomination.all.all(kind => packs[Int(kind)] <= kind.room) }
+
+pub type Mix { pub readonly amount: Amount, packs: Tray }
+  // The float always totals the set amount, in whole notes and rolls.
+  claim total_of(@packs) == @amount * 100
+  claim has_room_for(@packs)
+
+pub Mix is Json
+
+pub fn Mix.packs_of(self, kind: Denomination) -> Packs { @packs[Int(kind)] }
+
+pub fn Mix.worth_of(self, kind: Denomination) -> Int { @packs_of(kind) * kind.pack_worth() }
+
+// The most that a compartment could open with, if all the others were empty.
+pub fn Mix.most_of(self, kind: Denomination) -> Int {
+  min(kind.room, @amount * 100 / kind.pack_worth())
+}
+
+// What's in the drawer when the till opens.
+pub fn Mix.cash(self) -> Cash {
+  claim result.total() == @amount * 100
+  claim every kind: Denomination { result.count(kind) == @packs_of(kind) * kind.pack_size }
+
+  var cash = Cash {}
+  for kind in Denomination.all { cash.add(kind, @packs_of(kind) * kind.pack_size) }
+  cash
+}
+
+// Finds a mix of this amount that's close to `liked`, and has just that in the locked compartments.
+// The small money stays as near as it can, so it's the large notes that take up the difference.
+fn fit(amount: Amount, liked: Tray, locked: [Denomination]) -> Mix? {
+  claim if result is some(mix) {
+    mix.amount == amount and every kind in locked { mix.packs_of(kind) == liked[Int(kind)] }
+  }
+
+  var kept: Tray = [0; 12]
+  for at, kind in Denomination.all {
+    if locked.has(kind) { kept[at] = liked[at] }
+  }
+
+  if not has_room_for(kept) { return none }
+  free = try Size.of(amount * 100 - total_of(kept))
+
+  // The search favors its last pile, so the smallest coin goes last.
+  piles = Denomination.all.reversed().map(kind => Pile {
+    worth: kind.pack_worth(),
+    size: if locked.has(kind) { 0 } else { kind.room },
+    liked: liked[Int(kind)],
+  })
+
+  taken = try search.pick(piles, free)
+  var packs = kept
+  for at in 0..12 { packs[at] += taken[11 - at] }
+  prove every at in 0..12 { packs[at] == kept[at] + taken[11 - at] }
+  prove every at in 0..12 { piles[11 - at].worth == Denomination.all[at].pack_worth() }
+  prove every at in 0..12 { kept[at] + piles[11 - at].size <= Denomination.all[at].room }
+  prove every at in 0..12 { packs[at] <= Denomination.all[at].room }
+  Mix { amount, packs }
+}
+
+// Divides an amount so that each compartment gets about its percentage.
+pub fn Mix.by_shares(amount: Amount, percents: [Int; 10]) -> Mix {
+  claim result.amount == amount
+
+  var liked: Tray = [0; 12]
+  for at, kind in compartments {
+    liked[at] = min(kind.room, amount * percents[at] / kind.pack_worth())
+  }
+
+  fit(amount, liked, []) else panic("the tray has room for every amount")
+}
+
+// Returns none if the unlocked compartments can't make up the new amount.
+pub fn Mix.with_amount(self, amount: Amount, locked: [Denomination]) -> Mix? {
+  claim if result is some(mix) {
+    mix.amount == amount and every kind in locked { mix.packs_of(kind) == @packs_of(kind) }
+  }
+
+  fit(amount, @packs, locked)
+}
+
+// Returns none if the unlocked compartments can't take up the difference.
+pub fn Mix.with_packs(self, kind: Denomination, packs: Packs, locked: [Denomination]) -> Mix? {
+  claim if result is some(mix) {
+    mix.packs_of(kind) == packs and @is_kept_by(mix, kind, locked)
+  }
+
+  var liked = @packs
+  liked[Int(kind)] = packs
+  fit(@amount, liked, locked + [kind])
+}
+
+// The other mix has the same amount, and the same in each locked compartment but the one that
+// moved.
+pub spec fn Mix.is_kept_by(self, other: Mix, moved: Denomination, locked: [Denomination]) -> Bool {
+  other.amount == @amount
+    and every kind in locked { kind == moved or other.packs_of(kind) == @packs_of(kind) }
+}
+
+// Moves a compartment's slider, which is at `from`, to the stop nearest `to` where the float adds
+// up. It only tries stops in that direction, so an arrow key steps over one that won't do.
+pub fn Mix.slide(self, kind: Denomination, from: Packs, to: Packs, locked: [Denomination]) -> Mix? {
+  claim if result is some(mix) { @is_kept_by(mix, kind, locked) }
+
+  var stops = List<Packs>()
+  for stop in 0..=kind.room {
+    if stop == to or (stop - from) * (to - from) > 0 { stops.push(stop) }
+  }
+
+  for stop in stops.sorted_by(stop => (stop - to).abs()) {
+    if @with_packs(kind, stop, locked) is some(mix) { return mix }
+  }
+
+  none
+}
+
+pub table Preset | label: Str      | percents: [Int; 10] {
+  bank           | "From the bank" | [1, 1, 2, 4, 7, 7, 10, 17, 20, 31]
+  even           | "Even split"    | [10, 10, 10, 10, 10, 10, 10, 10, 10, 10]
+  coins          | "Coins first"   | [4, 8, 20, 28, 40, 0, 0, 0, 0, 0]
+}
+
+pub fn Preset.mix(self, amount: Amount) -> Mix { Mix.by_shares(amount, @percents) }

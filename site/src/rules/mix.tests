@@ -1,0 +1,52 @@
+import json
+
+const start = Mix { amount: 300, packs: [3, 1, 1, 1, 1, 10, 6, 5, 3, 2, 0, 0] }
+
+expect Preset.bank.mix(300) == start
+expect start.cash().counts == [60, 20, 20, 20, 20, 10, 6, 5, 3, 2, 0, 0]
+expect (start.most_of(:note_50), start.most_of(:coin_5)) == (6, 12)
+
+expect start.with_packs(:coin_5, 13, []) is none
+
+test "every amount that's allowed can be divided" {
+  for amount in 1..=2_000 {
+    expect Preset.bank.mix(amount).cash().total() == amount * 100
+  }
+}
+
+test "more of one thing is paid for by the largest notes" {
+  expect start.slide(:coin_50, 1, 6, [])?.packs == [3, 1, 1, 6, 1, 10, 6, 5, 3, 1, 0, 0]
+}
+
+test "what's freed goes to the largest notes" {
+  expect start.slide(:note_10, 5, 0, [])?.packs == [3, 1, 1, 1, 1, 10, 6, 0, 3, 3, 0, 0]
+}
+
+test "a locked compartment is passed over" {
+  expect start.slide(:coin_100, 1, 3, [:note_50])?.packs == [3, 1, 1, 1, 3, 10, 6, 5, 1, 2, 0, 0]
+}
+
+fn all_but(free: [Denomination]) -> List<Denomination> {
+  compartments.filter(kind => not free.has(kind))
+}
+
+test "a slider steps over a stop where the float can't add up" {
+  locked = all_but([:note_10, :note_20])
+  expect start.slide(:note_10, 5, 6, locked)?.packs_of(:note_10) == 7
+  expect start.slide(:note_10, 5, 4, locked)?.packs_of(:note_10) == 3
+}
+
+test "a slider stops where the unlocked money runs out" {
+  expect start.slide(:note_10, 5, 30, all_but([:note_10, :note_20]))?.packs_of(:note_10) == 11
+  expect start.slide(:note_10, 5, 30, all_but([:note_10])) is none
+}
+
+test "a new amount keeps the small money, and is refused if it's less than what's locked" {
+  expect start.with_amount(200, [])?.packs == [3, 1, 1, 1, 1, 10, 6, 5, 3, 0, 0, 0]
+  expect start.with_amount(99, [:note_50]) is none
+}
+
+test "a stored mix that doesn't add up isn't loaded" {
+  expect json.try_decode<Mix>(json.encode(start)) == start
+  expect json.try_decode<Mix>(json.encode(start).replace("300", "301")) is none
+}
