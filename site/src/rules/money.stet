@@ -70,11 +70,12 @@ pub fn Cash.minus(self, part: Cash) -> Cash {
 }
 
 // The way to count out an amount when nothing is short: the largest pieces first.
-pub fn usual_pieces(amount: Size) -> Cash {
+pub fn usual_pieces(amount: Size, largest: Denomination = :note_200) -> Cash {
   claim if amount % 5 == 0 { result.total() == amount }
 
   var cash = Cash {}, left = amount
   for kind in reverse Denomination.all {
+    if kind.centavos > largest.centavos { continue }
     cash.add(kind, left / kind.centavos)
     left %= kind.centavos
   }

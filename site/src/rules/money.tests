@@ -12,5 +12,6 @@ test "the rolls are worth 1, 2, 5, 10 and 20 reais" {
 
 test "the usual pieces are the largest that fit" {
   expect usual_pieces(0) == Cash {}
+  expect usual_pieces(10_000, largest: :note_50) == Cash.of([:note_50, :note_50])
   expect usual_pieces(4_330) == Cash.of([:note_20, :note_20, :note_2, :coin_100, :coin_25, :coin_5])
 }
