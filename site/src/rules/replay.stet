@@ -1,0 +1,104 @@
+// Replays a day's purchases against a drawer.
+import ./change { can_pay, make_change }
+import ./customers { Purchase }
+import ./mix { Mix }
+import ./money { Cash, Denomination, usual_pieces }
+
+// The safe sends coins by the roll, and notes in bundles of this many.
+const bundle_size = 5
+
+pub type Sale {
+  pub readonly purchase: Purchase,
+  pub readonly before: Cash,
+  pub readonly is_call: Bool,
+  pub readonly from_safe: Cash,
+  pub readonly change: Cash,
+  pub readonly after: Cash,
+}
+  // Change is exact.
+  claim @change.total() == @purchase.paid.total() - @purchase.price
+  // Change uses only what the drawer holds. No count is negative, and no piece appears or vanishes.
+  claim every kind: Denomination {
+    @after.count(kind) + @change.count(kind)
+      == @before.count(kind) + @purchase.paid.count(kind) + @from_safe.count(kind)
+  }
+  // The operator calls just when no combination would work, counting what was handed over.
+  claim @is_call == not can_pay(@before.plus(@purchase.paid), @change.total())
+  // Money never comes from the safe without a call.
+  claim @is_call or @from_safe.total() == 0
+
+fn serve(before: Cash, purchase: Purchase) -> Sale {
+  claim result.before == before and result.purchase == purchase
+
+  drawer = before.plus(purchase.paid)
+  if make_change(drawer, purchase.owed()) is some(change) {
+    return Sale {
+      purchase,
+      before,
+      is_call: false,
+      from_safe: Cash {},
+      change,
+      after: drawer.minus(change),
+    }
+  }
+
+  usual = usual_pieces(purchase.owed())
+  from_safe = top_up(drawer, usual)
+  after = drawer.plus(from_safe).minus(usual)
+  Sale { purchase, before, is_call: true, from_safe, change: usual, after }
+}
+
+// A roll or a bundle of each thing that the drawer has too few of.
+fn top_up(drawer: Cash, needed: Cash) -> Cash {
+  claim every kind: Denomination {
+    drawer.count(kind) + result.count(kind) >= needed.count(kind)
+  }
+
+  var sent = Cash {}
+  for at, kind in Denomination.all {
+    missing = needed.count(kind) - drawer.count(kind)
+    batch = if kind.is_coin() { kind.pack_size } else { bundle_size }
+    if missing > 0 { sent.counts[at] = max(missing, batch) }
+  }
+
+  sent
+}
+
+// Whether the operator lacked the usual pieces, and got by with others.
+pub fn Sale.is_makeshift(self) -> Bool { @change != usual_pieces(@purchase.owed()) }
+
+pub type Replay { pub readonly opening: Cash, pub readonly sales: List<Sale> }
+  // Each customer meets the drawer that the last one left.
+  claim every at in 0..@sales.size {
+    @sales[at].before == if at == 0 { @opening } else { @sales[at - 1].after }
+  }
+
+pub fn Replay.new(opening: Cash, purchases: [Purchase]) -> Replay {
+  claim result.opening == opening and result.sales.size == purchases.size
+  claim every at in 0..purchases.size { result.sales[at].purchase == purchases[at] }
+
+  var sales = List<Sale>()
+  for purchase in purchases {
+    sales.push(serve(sales.last()?.after else opening, purchase))
+  }
+
+  Replay { opening, sales }
+}
+
+// The till opens with the same mix every morning.
+pub fn replay_week(mix: Mix, week: [List<Purchase>]) -> List<Replay> {
+  week.map(purchases => Replay(mix.cash(), purchases))
+}
+
+pub fn Replay.call_count(self) -> Int { @sales.count(sale => sale.is_call) }
+
+pub fn Replay.calls(self) -> List<Sale> { @sales.filter(sale => sale.is_call) }
+
+// How many customers have been served by the end of this minute.
+pub fn Replay.served_by(self, minute: Int) -> Int {
+  @sales.count(sale => sale.purchase.minute <= minute)
+}
+
+pub fn Replay.drawer_at(self, minute: Int) -> Cash {
+  @sales.last_where(sale => sale.purchase.minute <= minute)?.after else @opening
+}

@@ -1,0 +1,36 @@
+import ./customers { Day }
+import ./mix { Amount, Preset }
+
+fn buy(minute: Int, price: Size, paid: [Denomination]) -> Purchase {
+  Purchase { minute, price, paid: Cash.of(paid) }
+}
+
+expect Replay(Cash {}, []).call_count() == 0
+
+test "one customer's notes are the next one's change" {
+  day = Replay(Cash {}, [buy(500, 500, [:note_5]), buy(510, 500, [:note_10])])
+  expect day.call_count() == 0
+  expect [499, 500, 509, 510].map(minute => day.served_by(minute)) == [0, 1, 1, 2]
+  expect day.drawer_at(499) == Cash {}
+  expect day.drawer_at(509) == Cash.of([:note_5])
+  expect day.drawer_at(510) == Cash.of([:note_10])
+}
+
+test "awkward change isn't a call" {
+  sale = serve(Cash.of([:note_5, :note_2, :note_2, :note_2]), buy(500, 400, [:note_10]))
+  expect not sale.is_call and sale.is_makeshift()
+  expect sale.after == Cash.of([:note_5, :note_10])
+}
+
+test "a call brings a roll or a bundle of just what's short" {
+  sale = serve(Cash.of([:note_5, :note_50]), buy(500, 295, [:note_10]))
+  expect sale.is_call and not sale.is_makeshift()
+  expect sale.from_safe.counts == [20, 0, 0, 0, 0, 5, 0, 0, 0, 0, 0, 0]
+  expect sale.change == Cash.of([:note_5, :note_2, :coin_5])
+}
+
+test "the till balances at closing" (week: Int, day: Day, preset: Preset, amount: Amount) {
+  replay = Replay(preset.mix(amount).cash(), customers.purchases(week, day))
+  taken_in = replay.sales.sum(sale => sale.purchase.price + sale.from_safe.total())
+  expect replay.drawer_at(customers.closing).total() == amount * 100 + taken_in
+}
