@@ -72,24 +72,39 @@ fn payment(edit rng: Rng, price: Size, day: Day) -> Cash {
 
   // Some hand over the centavos too, as the sign by every till asks: "facilite o troco".
   centavos = if rng.chance(0.2) { price % 100 } else { 0 }
-  note = smallest_note_at_hand(edit rng, day)
-  rounded_up = (price - centavos).ceil_div(note.centavos) * note.centavos
-  largest = if note.centavos < 2_000 { Denomination.note_50 } else { note }
-  usual_pieces(rounded_up, largest).plus(usual_pieces(centavos))
+  habit = pick_habit(edit rng, day)
+  rest = (price - centavos) % habit.covers
+  largest = if habit is :two_hundreds { habit.note } else { Denomination.note_100 }
+  var paid = usual_pieces(price - rest, largest)
+  paid.add(habit.note, rest.ceil_div(habit.note.centavos))
+  paid
 }
 
-fn smallest_note_at_hand(edit rng: Rng, day: Day) -> Denomination {
+// A customer pays the round part of a price in large notes, and what's left, which is less than
+// `covers`, in the one note that they have plenty of.
+table Habit    | note: Denomination | covers: Int {
+  twos         | :note_2            | 1_000
+  fives        | :note_5            | 2_000
+  tens         | :note_10           | 5_000
+  twenties     | :note_20           | 10_000
+  fifties      | :note_50           | 20_000
+  hundreds     | :note_100          | 10_000
+  two_hundreds | :note_200          | 20_000
+}
+
+fn pick_habit(edit rng: Rng, day: Day) -> Habit {
   has_big_notes = rng.chance(day.big_notes)
-  note_for(has_big_notes, rng.below(100))
+  habit_for(has_big_notes, rng.below(100))
 }
 
-table note_for(has_big_notes: Bool, roll: Int) -> Denomination {
-  true  | 0..=64  => :note_50
-  true  | 65..=96 => :note_100
-  true  | _       => :note_200
-  false | 0..=29  => :note_5
-  false | 30..=69 => :note_10
-  false | _       => :note_20
+table habit_for(has_big_notes: Bool, percentile: Int) -> Habit {
+  false | 0..=17  => :twos
+  false | 18..=41 => :fives
+  false | 42..=71 => :tens
+  false | _       => :twenties
+  true  | 0..=64  => :fifties
+  true  | 65..=96 => :hundreds
+  true  | _       => :two_hundreds
 }
 
 // Writes a time of day, such as "07:05".
