@@ -48,7 +48,8 @@ fn serve(before: Cash, purchase: Purchase) -> Sale {
   Sale { purchase, before, is_call: true, from_safe, change: usual, after }
 }
 
-// A roll or a bundle of each thing that the drawer has too few of.
+// A roll or a bundle of each thing that this sale is short of. The operator also asks for any small
+// money that has run out, or the next customer would stop the till again.
 fn top_up(drawer: Cash, needed: Cash) -> Cash {
   claim every kind: Denomination {
     drawer.count(kind) + result.count(kind) >= needed.count(kind)
@@ -58,7 +59,8 @@ fn top_up(drawer: Cash, needed: Cash) -> Cash {
   for at, kind in Denomination.all {
     missing = needed.count(kind) - drawer.count(kind)
     batch = if kind.is_coin() { kind.pack_size } else { bundle_size }
-    if missing > 0 { sent.counts[at] = max(missing, batch) }
+    has_run_out = kind.centavos <= 500 and drawer.count(kind) == 0
+    if missing > 0 or has_run_out { sent.counts[at] = max(missing, batch) }
   }
 
   sent

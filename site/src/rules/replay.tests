@@ -22,10 +22,10 @@ test "awkward change isn't a call" {
   expect sale.after == Cash.of([:note_5, :note_10])
 }
 
-test "a call brings a roll or a bundle of just what's short" {
-  sale = serve(Cash.of([:note_5, :note_50]), buy(500, 295, [:note_10]))
+test "a call brings a roll or a bundle of what's short or has run out" {
+  sale = serve(Cash.of([:coin_25, :note_5, :note_50]), buy(500, 295, [:note_10]))
   expect sale.is_call and not sale.is_makeshift()
-  expect sale.from_safe.counts == [20, 0, 0, 0, 0, 5, 0, 0, 0, 0, 0, 0]
+  expect sale.from_safe.counts == [20, 20, 0, 20, 20, 5, 0, 0, 0, 0, 0, 0]
   expect sale.change == Cash.of([:note_5, :note_2, :coin_5])
 }
 
