@@ -134,7 +134,7 @@ pub fn Mix.slide(self, kind: Denomination, from: Packs, to: Packs, locked: [Deno
 }
 
 pub table Preset | label: Str      | percents: [Int; 10] {
-  bank           | "From the bank" | [1, 1, 2, 4, 7, 7, 10, 17, 20, 31]
+  bank           | "From the bank" | [1, 1, 3, 5, 10, 7, 10, 20, 20, 23]
   even           | "Even split"    | [10, 10, 10, 10, 10, 10, 10, 10, 10, 10]
   coins          | "Coins first"   | [4, 8, 20, 28, 40, 0, 0, 0, 0, 0]
 }

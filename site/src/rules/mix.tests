@@ -2,7 +2,7 @@ import json
 
 const start = Mix { amount: 300, packs: [3, 1, 1, 1, 1, 10, 6, 5, 3, 2, 0, 0] }
 
-expect Preset.bank.mix(300) == start
+expect Preset.bank.mix(200).packs == [2, 1, 1, 1, 1, 8, 3, 4, 2, 1, 0, 0]
 expect start.cash().counts == [60, 20, 20, 20, 20, 10, 6, 5, 3, 2, 0, 0]
 expect (start.most_of(:note_50), start.most_of(:coin_5)) == (6, 12)
 

@@ -1,0 +1,58 @@
+// The mix that's in the drawer, which is kept in the browser.
+import json { Json }
+import storage
+import ../rules/mix { Amount, Mix, Packs, Preset }
+import ../rules/money { Denomination }
+
+pub const usual_amount = 200
+
+data Setup { mix: Mix, locked: List<Denomination> = [] }
+Setup is Json
+
+live setup = storage.slot(
+  "till",
+  Setup { mix: Preset.bank.mix(usual_amount) },
+  on.outside_change: @slide_start = none,
+)
+
+// Each move of one slider is worked out from the mix that it started with. So sliding back puts
+// everything back, and odd notes don't pile up on the way.
+data SlideStart { kind: Denomination, mix: Mix }
+var slide_start: SlideStart? = none
+
+// Why the last thing that was asked for couldn't be done, if it couldn't.
+pub var refusal = ""
+
+pub live mix = @setup.value.mix
+pub live locked = @setup.value.locked
+
+pub fn slide(kind: Denomination, from: Packs, to: Packs) {
+  start = if @slide_start is some(begun) and begun.kind == kind { begun.mix } else { @mix }
+  slid = start.slide(kind, from, to, @locked) else {
+    @refusal = "The unlocked compartments can't make up the difference."
+    return
+  }
+
+  change_to(Setup { mix: slid, locked: @locked })
+  @slide_start = SlideStart { kind, mix: start }
+}
+
+pub fn set_amount(amount: Amount) {
+  resized = @mix.with_amount(amount, @locked) else {
+    @refusal = "R$ {amount} can't be made with those compartments locked."
+    return
+  }
+
+  change_to(Setup { mix: resized, locked: @locked })
+}
+
+pub fn toggle_lock(kind: Denomination) {
+  others = @locked.filter(other => other != kind)
+  change_to(Setup { mix: @mix, locked: if @locked.has(kind) { others } else { others + [kind] } })
+}
+
+fn change_to(next: Setup) {
+  @slide_start = none
+  @refusal = ""
+  @setup.set(next)
+}

@@ -1,0 +1,57 @@
+.drawer {
+  display: flex;
+  flex-direction: column;
+  gap: 0.5rem;
+  padding: 1rem;
+  border-radius: 1rem;
+  background: linear-gradient(#333b38, #252b29);
+  box-shadow: inset 0 1px 0 #fff3, inset 0 -5px 0 #0005, 0 10px 24px -10px #0008;
+  color: #f2f4f1;
+}
+
+.display {
+  display: grid;
+  grid-template-columns: repeat(3, 1fr);
+  gap: 0.9rem;
+  padding: 0.6rem 0.8rem;
+  border-radius: 0.6rem;
+  background: #0a1511;
+  box-shadow: inset 0 2px 8px #000, 0 1px 0 #fff2;
+}
+
+.display label { gap: 0; color: #9db8ac; font-size: 0.75rem; font-weight: 400; white-space: nowrap }
+
+.display :is(input, output) {
+  height: 2.4rem;
+  color: #7df0b9;
+  font: 700 1.9rem / 2.4rem var(--font-till);
+  text-shadow: 0 0 12px color-mix(in srgb, currentColor 50%, transparent);
+}
+
+.display input {
+  width: 100%;
+  padding: 0;
+  border: 0;
+  border-bottom: 1px dashed #7df0b988;
+  border-radius: 0;
+  background: none;
+  box-shadow: none;
+}
+
+h2 {
+  display: flex;
+  justify-content: space-between;
+  margin: 0.3rem 0.2rem 0;
+  color: #b4beb9;
+  font: 700 0.72rem var(--font-sans);
+  letter-spacing: 0.08em;
+  text-transform: uppercase;
+}
+
+.tray { flex: 1; display: grid; grid-template-columns: repeat(5, minmax(0, 1fr)); gap: 0.45rem }
+.hint { margin: 0 0.2rem; color: #b4beb9; font-size: 0.8rem }
+.refusal { color: var(--yellow) }
+
+@media (max-width: 40rem) {
+  .tray { grid-template-columns: minmax(0, 1fr) }
+}

@@ -1,0 +1,33 @@
+import ../rules/mix { compartments }
+import ../rules/money { Denomination, reais_text }
+import ../state/till
+import ./compartment { Compartment }
+
+pub view Drawer() {
+  <section class="drawer dark" aria-label="The opening drawer">
+    <div class="display">
+      <label>
+        "Float in reais"
+        <input inputmode="numeric" value={till.mix.amount} on.change={till.set_amount(value)}/>
+      </label>
+    </div>
+    <TrayRow title="Notes" kinds={compartments.filter(kind => not kind.is_coin())}/>
+    <TrayRow title="Rolls of 20 coins" kinds={compartments.filter(kind => kind.is_coin())}/>
+    <p class="hint" class.refusal={not till.refusal.is_empty()} role="status">
+      if till.refusal.is_empty() {
+        "Drag a note or a coin. The others move to keep the total."
+      } else {
+        {till.refusal}
+      }
+    </p>
+  </section>
+}
+
+view TrayRow(title: Str, kinds: List<Denomination>) {
+  <h2>
+    {title} <span class="subtotal">{reais_text(kinds.sum(kind => till.mix.worth_of(kind)))}</span>
+  </h2>
+  <div class="tray">
+    for kind in kinds { <Compartment kind={kind}/> }
+  </div>
+}

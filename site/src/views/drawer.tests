@@ -1,0 +1,128 @@
+import test_tabs { BrowserTab, css, open_tab }
+
+with test_tabs
+
+// The reais in each compartment: the five notes and then the five coins, each from the smallest.
+fn worths(tab: BrowserTab) -> List<Int> {
+  tab.texts(css(".worth")).filter_map(text => text.replace("R$ ", "").to_int())
+}
+
+fn lock(tab: BrowserTab, labels: [Str]) {
+  for label in labels { tab.click("Lock {label}") }
+}
+
+const from_the_bank: List<Int> = [16, 15, 40, 40, 50, 2, 2, 5, 10, 20]
+
+test "the drawer opens with R$ 200 from the bank" {
+  tab = open_tab("/")
+  expect tab.value("Float in reais") == "200"
+  expect worths(tab) == from_the_bank
+  expect tab.texts(css(".subtotal")) == ["R$ 161", "R$ 39"]
+  expect tab.texts(css(".packs"))[3..7] == ["2 notes", "1 note", "2 rolls", "1 roll"]
+}
+
+test "a slide is paid for by the large notes, and lasts through a reload" {
+  tab = open_tab("/")
+  tab.type("50c rolls", "6")
+  tab.reload()
+  expect worths(tab) == [16, 15, 40, 40, 0, 2, 2, 5, 60, 20]
+}
+
+test "the float adds up all along a slide, and sliding back puts everything back" {
+  tab = open_tab("/")
+  for rolls in [3, 4, 5, 12, 0, 1, 2] {
+    tab.type("5c rolls", "{rolls}")
+    expect worths(tab)[5] == rolls and worths(tab).sum() == 200
+  }
+
+  expect worths(tab) == from_the_bank
+}
+
+test "a locked compartment holds still until it's unlocked" {
+  tab = open_tab("/")
+  tab.click("Lock R$ 50")
+  expect tab.is_disabled("R$ 50 notes")
+  tab.type("50c rolls", "6")
+  expect worths(tab) == [16, 15, 30, 0, 50, 2, 2, 5, 60, 20]
+  tab.click("Lock R$ 50")
+  expect not tab.is_disabled("R$ 50 notes")
+}
+
+test "a lock that's set between two slides holds what it saw" {
+  tab = open_tab("/")
+  tab.type("50c rolls", "6")
+  tab.click("Lock R$ 50")
+  tab.type("50c rolls", "1")
+  expect worths(tab)[4] == 0 and worths(tab).sum() == 200
+}
+
+test "a slider that can't move springs back, and says why" {
+  tab = open_tab("/")
+  lock(tab, ["5c", "10c", "25c", "50c", "R$ 1", "R$ 2", "R$ 5", "R$ 20", "R$ 50"])
+  tab.type("R$ 10 notes", "9")
+  expect tab.value("R$ 10 notes") == "4" and worths(tab) == from_the_bank
+  expect tab.is_visible("The unlocked compartments can't make up the difference.")
+}
+
+test "a slider that's dragged between two stops stays on one, and the arrow keys step over the gap" {
+  tab = open_tab("/")
+  lock(tab, ["5c", "10c", "25c", "50c", "R$ 1", "R$ 2", "R$ 5", "R$ 10"])
+  tab.type("Float in reais", "210")
+  tab.press("enter")
+
+  // R$ 100 is free, which is two fifties or five twenties. The pointer asks for one fifty.
+  expect worths(tab)[3..5] == [0, 100]
+  well = tab.bounding_box("R$ 50 notes")
+  tab.point_at("R$ 50 notes", 20.0, well.height * 0.68)
+  tab.pointer_down()
+  for nudge in [1.0, 2.0, 3.0] {
+    tab.point_at("R$ 50 notes", 20.0, well.height * 0.68 + nudge)
+    expect worths(tab)[3..5] == [100, 0]
+  }
+
+  tab.pointer_up()
+  tab.press("up")
+  expect worths(tab)[3..5] == [0, 100]
+}
+
+test "a new amount keeps the small money" {
+  tab = open_tab("/")
+  tab.type("Float in reais", "500")
+  tab.press("enter")
+  expect worths(tab) == [16, 15, 40, 40, 350, 2, 2, 5, 10, 20]
+  expect tab.value("R$ 50 notes") == "7"
+}
+
+test "an amount that isn't whole reais in range changes nothing" {
+  tab = open_tab("/")
+  tab.type("Float in reais", each("", "0", "-5", "2001", "12.5", "lots"))
+  tab.press("enter")
+  expect worths(tab) == from_the_bank
+  tab.press("tab")
+  expect tab.value("Float in reais") == "200"
+}
+
+test "an amount that's less than what's locked is refused" {
+  tab = open_tab("/")
+  tab.click("Lock R$ 50")
+  tab.type("Float in reais", "40")
+  tab.press("enter")
+  expect tab.is_visible("R$ 40 can't be made with those compartments locked.")
+  expect tab.value("Float in reais") == "200" and worths(tab) == from_the_bank
+}
+
+test "a stored drawer that doesn't add up is set aside" {
+  tab = open_tab("/")
+  tab.store(:local, "till", `{"mix":{"amount":200,"packs":[0,0,0,0,0,0,0,0,0,4,0,0]}}`)
+  expect worths(tab)[4] == 200
+  tab.store(:local, "till", `{"mix":{"amount":200,"packs":[0,0,0,0,0,0,0,0,0,5,0,0]}}`)
+  tab.reload()
+  expect worths(tab) == from_the_bank
+}
+
+test "the sliders work when the browser won't save" {
+  tab = open_tab("/")
+  tab.set_storage_full(true)
+  tab.type("50c rolls", "6")
+  expect worths(tab)[8] == 60
+}
