@@ -1,4 +1,5 @@
 import widgets/tooltips
+import ./views/day { DayPanel }
 import ./views/drawer { Drawer }
 
 view Page() {
@@ -11,6 +12,7 @@ view Page() {
       </p>
     </header>
     <Drawer/>
+    <DayPanel/>
     <tooltips.Tooltips/>
   </main>
 }

@@ -28,6 +28,8 @@
   text-shadow: 0 0 12px color-mix(in srgb, currentColor 50%, transparent);
 }
 
+.display output.ringing { color: #ff9c6b }
+
 .display input {
   width: 100%;
   padding: 0;
@@ -53,5 +55,7 @@ h2 {
 .refusal { color: var(--yellow) }
 
 @media (max-width: 40rem) {
+  /* The counts stay in sight while the lower sliders are moved. */
+  .display { position: sticky; top: 0.25rem; z-index: 1; gap: 0.6rem }
   .tray { grid-template-columns: minmax(0, 1fr) }
 }

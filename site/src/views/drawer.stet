@@ -1,5 +1,6 @@
 import ../rules/mix { compartments }
 import ../rules/money { Denomination, reais_text }
+import ../state/shop
 import ../state/till
 import ./compartment { Compartment }
 
@@ -10,6 +11,8 @@ pub view Drawer() {
         "Float in reais"
         <input inputmode="numeric" value={till.mix.amount} on.change={till.set_amount(value)}/>
       </label>
+      <CallCounter label="{shop.day.label}'s calls" calls={shop.today.call_count()}/>
+      <CallCounter label="The week's calls" calls={shop.week.sum(day => day.call_count())}/>
     </div>
     <TrayRow title="Notes" kinds={compartments.filter(kind => not kind.is_coin())}/>
     <TrayRow title="Rolls of 20 coins" kinds={compartments.filter(kind => kind.is_coin())}/>
@@ -21,6 +24,10 @@ pub view Drawer() {
       }
     </p>
   </section>
+}
+
+view CallCounter(label: Str, calls: Int) {
+  <label>{label} <output class.ringing={calls > 0}>"{calls}"</output></label>
 }
 
 view TrayRow(title: Str, kinds: List<Denomination>) {

@@ -1,17 +1,11 @@
 import test_tabs { BrowserTab, css, open_tab }
+import ../helpers { from_the_bank, set_amount, worths }
 
 with test_tabs
-
-// The reais in each compartment: the five notes and then the five coins, each from the smallest.
-fn worths(tab: BrowserTab) -> List<Int> {
-  tab.texts(css(".worth")).filter_map(text => text.replace("R$ ", "").to_int())
-}
 
 fn lock(tab: BrowserTab, labels: [Str]) {
   for label in labels { tab.click("Lock {label}") }
 }
-
-const from_the_bank: List<Int> = [16, 15, 40, 40, 50, 2, 2, 5, 10, 20]
 
 test "the drawer opens with R$ 200 from the bank" {
   tab = open_tab("/")
@@ -67,8 +61,7 @@ test "a slider that can't move springs back, and says why" {
 test "a slider that's dragged between two stops stays on one, and the arrow keys step over the gap" {
   tab = open_tab("/")
   lock(tab, ["5c", "10c", "25c", "50c", "R$ 1", "R$ 2", "R$ 5", "R$ 10"])
-  tab.type("Float in reais", "210")
-  tab.press("enter")
+  set_amount(tab, "210")
 
   // R$ 100 is free, which is two fifties or five twenties. The pointer asks for one fifty.
   expect worths(tab)[3..5] == [0, 100]
@@ -87,16 +80,14 @@ test "a slider that's dragged between two stops stays on one, and the arrow keys
 
 test "a new amount keeps the small money" {
   tab = open_tab("/")
-  tab.type("Float in reais", "500")
-  tab.press("enter")
+  set_amount(tab, "500")
   expect worths(tab) == [16, 15, 40, 40, 350, 2, 2, 5, 10, 20]
   expect tab.value("R$ 50 notes") == "7"
 }
 
 test "an amount that isn't whole reais in range changes nothing" {
   tab = open_tab("/")
-  tab.type("Float in reais", each("", "0", "-5", "2001", "12.5", "lots"))
-  tab.press("enter")
+  set_amount(tab, each("", "0", "-5", "2001", "12.5", "lots"))
   expect worths(tab) == from_the_bank
   tab.press("tab")
   expect tab.value("Float in reais") == "200"
@@ -105,8 +96,7 @@ test "an amount that isn't whole reais in range changes nothing" {
 test "an amount that's less than what's locked is refused" {
   tab = open_tab("/")
   tab.click("Lock R$ 50")
-  tab.type("Float in reais", "40")
-  tab.press("enter")
+  set_amount(tab, "40")
   expect tab.is_visible("R$ 40 can't be made with those compartments locked.")
   expect tab.value("Float in reais") == "200" and worths(tab) == from_the_bank
 }

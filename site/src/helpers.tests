@@ -1,0 +1,21 @@
+// What the page tests share.
+import test_tabs { BrowserTab, css }
+import ./rules/customers { Day }
+
+pub fn text(tab: BrowserTab, selector: Str) -> Text { tab.texts(css(selector)).join(" | ") }
+
+// The reais in each compartment: the five notes and then the five coins, each from the smallest.
+pub fn worths(tab: BrowserTab) -> List<Int> {
+  tab.texts(css(".worth")).filter_map(worth => worth.replace("R$ ", "").to_int())
+}
+
+pub const from_the_bank: List<Int> = [16, 15, 40, 40, 50, 2, 2, 5, 10, 20]
+
+pub fn set_amount(tab: BrowserTab, reais: Str) {
+  tab.type("Float in reais", reais)
+  tab.press("enter")
+}
+
+pub fn show_day(tab: BrowserTab, day: Day) {
+  tab.click(css("[role=tab]:nth-child({Int(day) + 1})"))
+}
