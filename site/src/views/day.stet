@@ -3,6 +3,7 @@ import widgets/tabs
 import ../rules/customers { Day, clock_text }
 import ../rules/replay { Replay }
 import ../state/shop { WeekNumber }
+import ./chart { Chart }
 
 pub view DayPanel() {
   <section class="panel day" aria-label="The day at the till">
@@ -23,6 +24,7 @@ pub view DayPanel() {
         <h2 class="verdict">{verdict(shop.today)}</h2>
         <p>"{shop.day.mood}. {shop.today.sales.size} customers pay in cash."</p>
       </hgroup>
+      <Chart/>
     </tabs.Panel>
   </section>
 }

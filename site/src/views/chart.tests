@@ -1,0 +1,59 @@
+import test_tabs { BrowserTab, css, open_tab }
+import ../helpers { show_day, text }
+
+with test_tabs
+
+fn open_friday() -> BrowserTab {
+  tab = open_tab("/")
+  show_day(tab, :friday)
+  tab
+}
+
+fn counts(tab: BrowserTab) -> Text { tab.texts(css(".lane .count")).join(" ") }
+
+test "the counts are those of the time that's chosen, starting at the first call" {
+  tab = open_friday()
+  expect text(tab, ".clock") == "08:23" and counts(tab) == "38 22 18 18 18 5 1 1 4 4 3 0"
+  tab.type("Time of day", "420")
+  expect text(tab, ".clock") == "07:00" and counts(tab) == "40 20 20 20 20 8 3 4 2 1 0 0"
+  tab.type("Time of day", "1260")
+  expect counts(tab) == "20 18 16 18 10 3 13 24 11 108 31 2"
+  expect tab.texts(css(".peak")).join(" ") == "40 23 20 21 20 8 16 24 16 108 31 2"
+}
+
+test "each lane draws its own denomination, up to its peak" {
+  tab = open_friday()
+  path = tab.attribute(css(".lane.money-note_20 path"), "d") else ""
+  expect path.starts_with("M420 0 V2 H449 V1 H495 V0 H503 V4 H538 V2 H541 V5 ")
+  expect path.ends_with(" V11 H1260 V0")
+  expect tab.attribute(css(".lane.money-note_20 svg"), "viewBox") == "420 0 840 16"
+  expect tab.attribute(css(".lane.money-note_20 svg"), "aria-label")
+    == "R$ 20 first runs out at 08:15"
+}
+
+// The times of day under an element's left and right edges.
+fn minutes_under(tab: BrowserTab, selector: Str) -> (F64, F64) {
+  plot = tab.bounding_box(css(".lane.money-note_20 svg"))
+  box = tab.bounding_box(css(selector))
+  from = 420.0 + (box.x - plot.x) * 840.0 / plot.width
+  (from.round(), (from + box.width * 840.0 / plot.width).round())
+}
+
+test "a shortage, a call and the playhead are drawn at their times" {
+  tab = open_friday()
+  expect minutes_under(tab, ".lane.money-note_50 .shortage:first-child") == (449.0, 503.0)
+  expect minutes_under(tab, ".call:first-of-type").0 == 503.0
+  expect minutes_under(tab, ".playhead") == (502.0, 504.0)
+}
+
+test "each call has a bell that goes to it, and another day starts at its own first call" {
+  tab = open_tab("/")
+  expect tab.count(css(".call")) == 3
+  for time in ["16:49", "13:45", "17:17"] {
+    tab.click("Call at {time}")
+    expect text(tab, ".clock") == time
+  }
+
+  show_day(tab, :monday)
+  expect text(tab, ".clock") == "17:09"
+}
