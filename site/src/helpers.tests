@@ -1,5 +1,5 @@
 // What the page tests share.
-import test_tabs { BrowserTab, css }
+import test_tabs { BrowserTab, css, open_tab }
 import ./rules/customers { Day }
 
 pub fn text(tab: BrowserTab, selector: Str) -> Text { tab.texts(css(selector)).join(" | ") }
@@ -18,4 +18,10 @@ pub fn set_amount(tab: BrowserTab, reais: Str) {
 
 pub fn show_day(tab: BrowserTab, day: Day) {
   tab.click(css("[role=tab]:nth-child({Int(day) + 1})"))
+}
+
+pub fn open_friday() -> BrowserTab {
+  tab = open_tab("/")
+  show_day(tab, :friday)
+  tab
 }

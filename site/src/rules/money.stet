@@ -39,6 +39,8 @@ pub fn Cash.add(edit self, kind: Denomination, count: Size) { @counts[Int(kind)]
 
 pub fn Cash.total(self) -> Int { Denomination.all.sum(kind => @count(kind) * kind.centavos) }
 
+pub fn Cash.piece_count(self) -> Int { @counts.sum() }
+
 // The denominations that there's at least one of, largest first.
 pub fn Cash.kinds(self) -> List<Denomination> {
   Denomination.all.filter(kind => @count(kind) > 0).reversed()

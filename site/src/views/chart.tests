@@ -1,13 +1,7 @@
 import test_tabs { BrowserTab, css, open_tab }
-import ../helpers { show_day, text }
+import ../helpers { open_friday, show_day, text }
 
 with test_tabs
-
-fn open_friday() -> BrowserTab {
-  tab = open_tab("/")
-  show_day(tab, :friday)
-  tab
-}
 
 fn counts(tab: BrowserTab) -> Text { tab.texts(css(".lane .count")).join(" ") }
 

@@ -4,6 +4,7 @@ import ../rules/customers { Day, clock_text }
 import ../rules/replay { Replay }
 import ../state/shop { WeekNumber }
 import ./chart { Chart }
+import ./counter { Counter }
 
 pub view DayPanel() {
   <section class="panel day" aria-label="The day at the till">
@@ -25,6 +26,7 @@ pub view DayPanel() {
         <p>"{shop.day.mood}. {shop.today.sales.size} customers pay in cash."</p>
       </hgroup>
       <Chart/>
+      <Counter/>
     </tabs.Panel>
   </section>
 }
