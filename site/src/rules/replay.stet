@@ -94,7 +94,9 @@ pub fn replay_week(mix: Mix, week: [List<Purchase>]) -> List<Replay> {
 
 pub fn Replay.call_count(self) -> Int { @sales.count(sale => sale.is_call) }
 
-pub fn Replay.calls(self) -> List<Sale> { @sales.filter(sale => sale.is_call) }
+pub fn Replay.call_minutes(self) -> List<Int> {
+  @sales.filter(sale => sale.is_call).map(sale => sale.purchase.minute)
+}
 
 // How many customers have been served by the end of this minute.
 pub fn Replay.served_by(self, minute: Int) -> Int {

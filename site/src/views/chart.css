@@ -44,7 +44,8 @@ input::-webkit-slider-thumb { appearance: none; width: 1px; height: 1px; border:
 input::-moz-range-thumb { width: 1px; border: 0 }
 .timeline:has(input:focus-visible) { outline: 2px solid var(--ring); outline-offset: 2px }
 
-.playhead, .call { position: absolute; top: 0; bottom: 0; pointer-events: none }
+.future { right: 0; background: var(--sheet); opacity: 0.8 }
+.future, .playhead, .call { position: absolute; top: 0; bottom: 0; pointer-events: none }
 .playhead { width: 2px; margin-left: -1px; background: var(--foreground) }
 
 .playhead::after {
@@ -73,6 +74,15 @@ input::-moz-range-thumb { width: 1px; border: 0 }
 }
 
 .call button:hover { scale: 1.15 }
+
+@media (prefers-reduced-motion: no-preference) {
+  .ringing button { z-index: 1; scale: 1.3; animation: ring 0.12s infinite alternate }
+}
+
+@keyframes ring {
+  from { rotate: -18deg }
+  to { rotate: 18deg }
+}
 
 .hours { position: relative; height: 1.1rem; margin: 0.65rem calc(2 * var(--number-width)) 0 var(--label-width) }
 .hours span { position: absolute; translate: -50% }

@@ -76,9 +76,16 @@ view Timeline() {
       value={playhead.minute}
       on.input={playhead.move_to(value)}
     />
+    if playhead.is_playing {
+      <span class="future" style.left="{percent_of_day(playhead.minute)}%"></span>
+    }
     <span class="playhead" style.left="{percent_of_day(playhead.minute)}%"></span>
-    for minute in shop.today.calls().map(sale => sale.purchase.minute) {
-      <div class="call" style.left="{percent_of_day(minute)}%">
+    for minute in shop.today.call_minutes() {
+      <div
+        class="call"
+        class.ringing={playhead.is_playing and minute == playhead.minute}
+        style.left="{percent_of_day(minute)}%"
+      >
         <button
           class="plain"
           aria-label="Call at {clock_text(minute)}"

@@ -13,6 +13,7 @@
 .stopped { background: color-mix(in srgb, var(--alarm) 9%, var(--sheet)) }
 
 header { display: flex; flex-wrap: wrap; align-items: center; gap: 0.3rem }
+.play { min-width: 7.6rem }
 h3 { margin: 0 0 0 0.4rem; font-size: 0.95rem }
 h4 { margin: 0 0 0.2rem; color: var(--muted-foreground); font-size: 0.78rem; font-weight: 400 }
 

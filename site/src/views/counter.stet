@@ -13,6 +13,13 @@ pub view Counter() {
 
   <section class="counter" class.stopped={@latest?.is_call else false} aria-label="At the counter">
     <header>
+      <button class="primary small play" on.click={playhead.play_or_pause()}>
+        if playhead.is_playing {
+          <Icon name={icons.pause}/> "Pause"
+        } else {
+          <Icon name={icons.play}/> "Play the day"
+        }
+      </button>
       <StepButton label="Previous customer" to={@served - 2}>
         <Icon name={icons.chevron_left}/>
       </StepButton>

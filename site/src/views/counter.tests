@@ -1,5 +1,5 @@
-import test_tabs { open_tab }
-import ../helpers { open_friday, text }
+import test_tabs { becomes_true, open_tab, wait }
+import ../helpers { open_friday, show_day, text }
 
 with test_tabs
 
@@ -38,4 +38,40 @@ test "there's nobody before opening or after closing" {
   expect tab.is_visible("The drawer opens with R$ 200") and tab.is_disabled("Previous customer")
   tab.type("Time of day", "1260")
   expect tab.is_disabled("Next customer") and not tab.is_disabled("Previous customer")
+}
+
+test "the day plays from opening, and holds at a call" {
+  tab = open_friday()
+  tab.click("Play the day")
+  expect text(tab, ".clock") == "07:00"
+  expect becomes_true(4s, () => text(tab, ".clock") == "08:23")
+  wait(1s)
+  expect text(tab, ".clock") == "08:23"
+  tab.click("Pause")
+  wait(5s)
+  expect text(tab, ".clock") == "08:23"
+  tab.click("Play the day")
+  expect text(tab, ".clock") == "08:24"
+}
+
+test "playing ends at closing, and can start over" {
+  tab = open_friday()
+  tab.type("Time of day", "1250")
+  tab.click("Play the day")
+  wait(2s)
+  expect text(tab, ".clock") == "21:00"
+  tab.click("Play the day")
+  expect text(tab, ".clock") == "07:00"
+}
+
+test "choosing a time or another day stops the playing" {
+  tab = open_friday()
+  tab.click("Play the day")
+  tab.type("Time of day", "600")
+  wait(1s)
+  expect text(tab, ".clock") == "10:00"
+  tab.click("Play the day")
+  show_day(tab, :monday)
+  wait(1s)
+  expect text(tab, ".clock") == "17:09" and tab.is_visible("Play the day")
 }

@@ -60,7 +60,7 @@ view WeekButton(label: Str, to: WeekNumber?, children: view()) {
 }
 
 fn verdict(replay: Replay) -> Text {
-  times = replay.calls().map(sale => clock_text(sale.purchase.minute))
+  times = replay.call_minutes().map(clock_text)
   match times {
     [] => "The change lasts all day"
     [only] => "The till stops once, at {only}"
