@@ -1,6 +1,7 @@
 // The mix that's in the drawer, which is kept in the browser.
 import json { Json }
 import storage
+import extra/undo { History }
 import ../rules/mix { Amount, Mix, Packs, Preset }
 import ../rules/money { Denomination }
 
@@ -12,7 +13,7 @@ Setup is Json
 live setup = storage.slot(
   "till",
   Setup { mix: Preset.bank.mix(usual_amount) },
-  on.outside_change: @slide_start = none,
+  on.outside_change: forget_history(),
 )
 
 // Each move of one slider is worked out from the mix that it started with. So sliding back puts
@@ -20,20 +21,24 @@ live setup = storage.slot(
 data SlideStart { kind: Denomination, mix: Mix }
 var slide_start: SlideStart? = none
 
+var history = History<Setup>.new()
+
 // Why the last thing that was asked for couldn't be done, if it couldn't.
 pub var refusal = ""
 
 pub live mix = @setup.value.mix
 pub live locked = @setup.value.locked
+pub live can_undo = @history.can_undo()
 
 pub fn slide(kind: Denomination, from: Packs, to: Packs) {
-  start = if @slide_start is some(begun) and begun.kind == kind { begun.mix } else { @mix }
+  begun: Mix? = if @slide_start?.kind == kind { @slide_start?.mix } else { none }
+  start = begun else @mix
   slid = start.slide(kind, from, to, @locked) else {
     @refusal = "The unlocked compartments can't make up the difference."
     return
   }
 
-  change_to(Setup { mix: slid, locked: @locked })
+  change_to(Setup { mix: slid, locked: @locked }, is_new_step: begun is none)
   @slide_start = SlideStart { kind, mix: start }
 }
 
@@ -51,7 +56,22 @@ pub fn toggle_lock(kind: Denomination) {
   change_to(Setup { mix: @mix, locked: if @locked.has(kind) { others } else { others + [kind] } })
 }
 
-fn change_to(next: Setup) {
+// Replaces the whole mix, so the locks go too.
+pub fn load(loaded: Mix) { change_to(Setup { mix: loaded }) }
+
+pub fn undo() {
+  var earlier = copy @setup.value
+  if @history.undo(edit earlier) { change_to(earlier, is_new_step: false) }
+}
+
+// Undo mustn't erase what another tab has done.
+fn forget_history() {
+  @slide_start = none
+  @history.clear()
+}
+
+fn change_to(next: Setup, is_new_step: Bool = true) {
+  if is_new_step and next != @setup.value { @history.record(@setup.value) }
   @slide_start = none
   @refusal = ""
   @setup.set(next)

@@ -32,6 +32,8 @@
 .tally.clear { color: var(--calm) }
 
 .story { display: grid; gap: 0.6rem; margin: 0; padding: 0 }
-hgroup { display: flex; flex-flow: row wrap; align-items: baseline; gap: 0 0.9rem }
+
+/* The headline keeps to one line, so that the chart stays put as it changes. */
+hgroup { display: grid; gap: 0 }
 hgroup p { margin: 0; color: var(--muted-foreground); font-size: 0.8rem }
-.verdict { margin: 0; font-size: 1.45rem }
+.verdict { margin: 0; font: 700 clamp(1rem, 4.6vw, 1.55rem) / 1.2 var(--font-heading) }

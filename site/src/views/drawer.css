@@ -51,6 +51,8 @@ h2 {
 }
 
 .tray { flex: 1; display: grid; grid-template-columns: repeat(5, minmax(0, 1fr)); gap: 0.45rem }
+.keys { display: grid; grid-template-columns: repeat(3, minmax(0, 1fr)); gap: 0.45rem }
+.keys button { padding-inline: 0.2rem; white-space: nowrap }
 .hint { margin: 0 0.2rem; color: #b4beb9; font-size: 0.8rem }
 .refusal { color: var(--yellow) }
 

@@ -1,4 +1,5 @@
-import ../rules/mix { compartments }
+import icons { Icon }
+import ../rules/mix { Preset, compartments }
 import ../rules/money { Denomination, reais_text }
 import ../state/shop
 import ../state/till
@@ -23,7 +24,21 @@ pub view Drawer() {
         {till.refusal}
       }
     </p>
+    <Keys/>
   </section>
+}
+
+view Keys() {
+  <div class="keys">
+    for preset in Preset.all {
+      <button class="small" on.click={till.load(preset.mix(till.mix.amount))}>
+        {preset.label}
+      </button>
+    }
+    <button disabled={not till.can_undo} on.click={till.undo()}>
+      <Icon name={icons.undo_2}/>"Undo"
+    </button>
+  </div>
 }
 
 view CallCounter(label: Str, calls: Int) {

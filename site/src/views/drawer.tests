@@ -116,3 +116,33 @@ test "the sliders work when the browser won't save" {
   tab.type("50c rolls", "6")
   expect worths(tab)[8] == 60
 }
+
+test "a preset keeps the amount, and clears the locks" {
+  tab = open_tab("/")
+  set_amount(tab, "300")
+  tab.click("Lock R$ 50")
+  tab.click("Coins first")
+  expect worths(tab) == [4, 0, 0, 0, 0, 12, 24, 60, 80, 120]
+  expect not tab.is_disabled("R$ 50 notes")
+}
+
+test "Undo takes back a whole slide at a time, and a preset pressed twice is one step" {
+  tab = open_tab("/")
+  expect tab.is_disabled("Undo")
+  for rolls in 2..=6 { tab.type("50c rolls", "{rolls}") }
+  tab.click("Even split")
+  tab.click("Even split")
+  tab.click("Undo")
+  expect worths(tab) == [16, 15, 40, 40, 0, 2, 2, 5, 60, 20]
+  tab.click("Undo")
+  expect worths(tab) == from_the_bank and tab.is_disabled("Undo")
+}
+
+test "a change in another tab isn't lost to a slide or an Undo in this one" {
+  tab = open_tab("/")
+  tab.type("50c rolls", "2")
+  set_amount(open_tab("/"), "300")
+  expect tab.is_disabled("Undo")
+  tab.type("50c rolls", "3")
+  expect worths(tab).sum() == 300
+}
