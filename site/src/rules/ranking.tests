@@ -1,0 +1,30 @@
+import ./mix { Preset }
+import ./money { Cash }
+
+expect rank([], []).is_empty()
+
+test "a fistful is more than ten pieces" {
+  only_5c = Mix.by_shares(2, [100, 0, 0, 0, 0, 0, 0, 0, 0, 0])
+  paid = Cash.of([:note_2])
+  day: List<Purchase> = [
+    Purchase { minute: 500, price: 150, paid },
+    Purchase { minute: 501, price: 145, paid },
+  ]
+  expect Score.of(only_5c, [day]) == Score { daily_calls: [0], fistfuls: 1 }
+}
+
+test "fewer calls win, and then fewer fistfuls" {
+  quiet = Score { daily_calls: [1, 0], fistfuls: 90 }
+  expect quiet.beats(Score { daily_calls: [0, 2], fistfuls: 0 })
+  expect quiet.beats(Score { daily_calls: [0, 1], fistfuls: 91 })
+  expect not quiet.beats(quiet)
+}
+
+fn named(name: Str, preset: Preset) -> SavedMix { SavedMix { name, mix: preset.mix(200) } }
+
+test "mixes that tie share a place, and keep their order" {
+  mixes = [named("bank", :bank), named("b", :coins), named("a", :coins)]
+  standings = rank(mixes, customers.week_of_purchases(1))
+  places = standings.map(it => "{place_of(it.score, standings)} {it.saved.name}")
+  expect places == ["1 b", "1 a", "3 bank"]
+}
