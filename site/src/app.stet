@@ -1,6 +1,8 @@
+import widgets/toasts
 import widgets/tooltips
 import ./views/day { DayPanel }
 import ./views/drawer { Drawer }
+import ./views/standings { Standings }
 
 view Page() {
   <main>
@@ -13,6 +15,8 @@ view Page() {
     </header>
     <Drawer/>
     <DayPanel/>
+    <Standings/>
+    <toasts.ToastList/>
     <tooltips.Tooltips/>
   </main>
 }

@@ -52,12 +52,21 @@ h2 {
 
 .tray { flex: 1; display: grid; grid-template-columns: repeat(5, minmax(0, 1fr)); gap: 0.45rem }
 .keys { display: grid; grid-template-columns: repeat(3, minmax(0, 1fr)); gap: 0.45rem }
-.keys button { padding-inline: 0.2rem; white-space: nowrap }
+
+.keys button {
+  padding-inline: 0.2rem;
+  background: #4a5450;
+  box-shadow: inset 0 1px 0 #fff2, 0 2px 0 #0008;
+  white-space: nowrap;
+}
+
+.keys button:enabled:hover { filter: brightness(1.15) }
+
 .hint { margin: 0 0.2rem; color: #b4beb9; font-size: 0.8rem }
 .refusal { color: var(--yellow) }
 
 @media (max-width: 40rem) {
   /* The counts stay in sight while the lower sliders are moved. */
-  .display { position: sticky; top: 0.25rem; z-index: 1; gap: 0.6rem }
+  .display { position: sticky; top: 0.25rem; z-index: 1; grid-template-columns: 5rem 1fr auto }
   .tray { grid-template-columns: minmax(0, 1fr) }
 }

@@ -1,0 +1,29 @@
+// The saved mixes, which are kept in the browser, and how they rank this week.
+import storage
+import widgets/toasts
+import ../rules/mix { Mix, Preset }
+import ../rules/ranking { rank }
+import ../rules/shelf { Shelf }
+import ./shop
+import ./till
+
+live shelf = storage.slot("mixes", first_shelf())
+
+pub live standings = rank(@shelf.value.mixes, shop.purchases)
+
+// A first visit has two mixes to beat.
+fn first_shelf() -> Shelf {
+  var examples = Shelf()
+  examples.add("The bank's bag", Preset.bank.mix(till.usual_amount))
+  examples.add("A bit of everything", Preset.even.mix(till.usual_amount))
+  examples
+}
+
+pub fn add(name: Str, mix: Mix) { @shelf.change(it => it.add(name, mix)) }
+
+pub action delete(name: Text) {
+  overlap if running
+
+  removed = @shelf.change(it => it.remove(name)) else return
+  if await toasts.show_with_button("Deleted “{name}”", "Put it back") { add(name, removed.mix) }
+}

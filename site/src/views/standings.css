@@ -1,0 +1,36 @@
+.standings { grid-column: 1 / -1 }
+
+header { display: flex; flex-wrap: wrap; justify-content: space-between; gap: 0.8rem 2rem; margin-bottom: 0.8rem }
+hgroup { flex: 0 1 34rem }
+hgroup p { margin: 0; color: var(--muted-foreground); font-size: 0.8rem }
+h2 { margin: 0; font: 700 1.55rem / 1.2 var(--font-heading) }
+strong { overflow-wrap: anywhere }
+
+.place { display: inline-grid; place-content: center; width: 1.7rem; height: 1.7rem; font-weight: 700 }
+.first { border-radius: 50%; background: var(--yellow); box-shadow: inset 0 0 0 2px #0002; color: #1d1a14 }
+
+.miniature { display: inline-flex; gap: 2px; vertical-align: middle }
+
+.slot {
+  display: grid;
+  width: 2.1rem;
+  padding: 0.15rem 0;
+  border-radius: 4px;
+  background: var(--ink);
+  color: #1d1a14;
+  line-height: 1.1;
+  text-align: center;
+  white-space: nowrap;
+}
+
+.slot small { color: inherit; font-size: 0.62rem; word-spacing: -0.15em }
+.slot.money-note_2 { margin-left: 0.4rem }
+.unused { background: var(--paper); color: var(--muted-foreground) }
+
+.buttons { display: inline-flex; align-items: center; gap: 0.3rem }
+.load { width: 6.6rem; white-space: nowrap }
+
+@media (max-width: 40rem) {
+  .miniature { display: inline-grid; grid-template-columns: repeat(5, auto) }
+  .slot.money-note_2 { margin-left: 0 }
+}

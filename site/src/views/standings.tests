@@ -1,0 +1,81 @@
+import test_tabs { BrowserTab, css, open_tab }
+import ../helpers { from_the_bank, set_amount, show_day, text, worths }
+
+with test_tabs
+
+// Each row's rank, name, float, calls on the day, calls in the week and fistfuls.
+fn ranking(tab: BrowserTab) -> List<Text> {
+  var lines = List<Text>()
+  for cells in tab.texts(css("tr:has(.place) :is(td, th):not(:has(.miniature, .buttons))"))
+      .chunks(6) {
+    lines.push(cells.join(", "))
+  }
+
+  lines
+}
+
+fn save(tab: BrowserTab, name: Str) {
+  tab.type("Name for this mix", name)
+  tab.press("enter")
+}
+
+test "a saved mix takes the rank that it was promised, and keeps it after a reload" {
+  tab = open_tab("/")
+  tab.click("Coins first")
+  expect text(tab, ".outlook") == "With 7 calls and 32 fistfuls, it would rank #1."
+  save(tab, "Jingle")
+  expect tab.value("Name for this mix") == ""
+  tab.reload()
+  expect ranking(tab) == [
+    "1, Jingle, R$ 200, 0, 7, 32",
+    "2, A bit of everything, R$ 200, 0, 13, 68",
+    "3, The bank's bag, R$ 200, 3, 19, 24",
+  ]
+  expect tab.texts(css(".miniature b"))[..10].join(" ") == "8 8 8 5 4 3 0 0 0 0"
+}
+
+test "every mix is scored again for another day or week" {
+  tab = open_tab("/")
+  tab.click("Next week")
+  show_day(tab, :friday)
+  expect ranking(tab)
+    == ["1, A bit of everything, R$ 200, 6, 11, 82", "2, The bank's bag, R$ 200, 5, 13, 21"]
+  tab.click("Fri calls")
+  expect ranking(tab)[0].starts_with("2, The bank's bag")
+}
+
+test "the same mix isn't saved twice" {
+  tab = open_tab("/")
+  tab.click("Coins first")
+  save(tab, "")
+  save(tab, "Again")
+  expect ranking(tab).size == 3
+  expect text(tab, ".outlook") == "The drawer's mix is saved as “My mix”."
+}
+
+test "loading a mix brings its amount too, and can be undone" {
+  tab = open_tab("/")
+  set_amount(tab, "350")
+  tab.click("Load The bank's bag")
+  expect worths(tab) == from_the_bank and tab.value("Float in reais") == "200"
+  expect tab.is_disabled("Load The bank's bag")
+  tab.click("Undo")
+  expect worths(tab).sum() == 350
+}
+
+test "a deleted mix can be put back" {
+  tab = open_tab("/")
+  before = ranking(tab)
+  tab.click("Delete A bit of everything")
+  expect ranking(tab) == ["1, The bank's bag, R$ 200, 3, 19, 24"]
+  tab.click("Put it back")
+  expect ranking(tab) == before
+}
+
+test "the examples stay deleted" {
+  tab = open_tab("/")
+  tab.click("Delete A bit of everything")
+  tab.click("Delete The bank's bag")
+  tab.reload()
+  expect tab.is_visible("Nothing is saved. Save a mix, and then try to beat it.")
+}
