@@ -23,6 +23,9 @@ html, body { background: var(--paper) }
   background: var(--sheet);
 }
 
+/* On the right, a toast would cover the table's buttons. */
+.toasts { --toasts-inset: auto auto 1rem 1rem }
+
 /* Each denomination has the color of the real coin or note. */
 .money-coin_5 { --ink: #d98a5f }
 .money-coin_10 { --ink: #cfa15a }

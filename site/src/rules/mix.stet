@@ -133,6 +133,22 @@ pub fn Mix.slide(self, kind: Denomination, from: Packs, to: Packs, locked: [Deno
   none
 }
 
+// Moves this much money from one compartment to another. Returns none unless it's in whole packs,
+// and is there to take, and fits.
+pub fn Mix.with_swap(self, from: Denomination, to: Denomination, worth: Int) -> Mix? {
+  claim if result is some(mix) {
+    mix.amount == @amount and every kind: Denomination {
+      kind == from or kind == to or mix.packs_of(kind) == @packs_of(kind)
+    }
+  }
+
+  var packs = @packs
+  packs[Int(from)] = try Packs.of(@packs_of(from) - worth / from.pack_worth())
+  packs[Int(to)] = try Packs.of(@packs_of(to) + worth / to.pack_worth())
+  if total_of(packs) != @amount * 100 or not has_room_for(packs) { return none }
+  Mix { amount: @amount, packs }
+}
+
 pub table Preset | label: Str      | percents: [Int; 10] {
   bank           | "From the bank" | [1, 1, 3, 5, 10, 7, 10, 20, 20, 23]
   even           | "Even split"    | [10, 10, 10, 10, 10, 10, 10, 10, 10, 10]

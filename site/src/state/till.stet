@@ -38,7 +38,7 @@ pub fn slide(kind: Denomination, from: Packs, to: Packs) {
     return
   }
 
-  change_to(Setup { mix: slid, locked: @locked }, is_new_step: begun is none)
+  adjust(slid, is_new_step: begun is none)
   @slide_start = SlideStart { kind, mix: start }
 }
 
@@ -48,12 +48,17 @@ pub fn set_amount(amount: Amount) {
     return
   }
 
-  change_to(Setup { mix: resized, locked: @locked })
+  adjust(resized)
 }
 
 pub fn toggle_lock(kind: Denomination) {
   others = @locked.filter(other => other != kind)
   change_to(Setup { mix: @mix, locked: if @locked.has(kind) { others } else { others + [kind] } })
+}
+
+// Takes a mix that was worked out with the locks in mind, and so keeps them.
+pub fn adjust(adjusted: Mix, is_new_step: Bool = true) {
+  change_to(Setup { mix: adjusted, locked: @locked }, is_new_step)
 }
 
 // Replaces the whole mix, so the locks go too.

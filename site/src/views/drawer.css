@@ -60,6 +60,7 @@ h2 {
   white-space: nowrap;
 }
 
+.keys .improve { grid-column: span 2; background: var(--yellow); color: #1d1a14; font-weight: 700 }
 .keys button:enabled:hover { filter: brightness(1.15) }
 
 .hint { margin: 0 0.2rem; color: #b4beb9; font-size: 0.8rem }

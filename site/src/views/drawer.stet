@@ -3,6 +3,7 @@ import ../rules/mix { Preset, compartments }
 import ../rules/money { Denomination, reais_text }
 import ../state/shop
 import ../state/till
+import ../state/tuning
 import ./compartment { Compartment }
 
 pub view Drawer() {
@@ -37,6 +38,16 @@ view Keys() {
     }
     <button disabled={not till.can_undo} on.click={till.undo()}>
       <Icon name={icons.undo_2}/>"Undo"
+    </button>
+    <button
+      class="improve"
+      on.click={if tuning.improve.running { tuning.improve.stop() } else { tuning.improve() }}
+    >
+      if tuning.improve.running {
+        <Icon name={icons.square}/> "Stop looking"
+      } else {
+        <Icon name={icons.sparkles}/> "Find a better mix"
+      }
     </button>
   </div>
 }

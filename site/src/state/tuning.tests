@@ -1,0 +1,39 @@
+import test_tabs { BrowserTab, becomes_true, css, open_tab, wait }
+import ../helpers { from_the_bank, set_amount, text, worths }
+
+with test_tabs
+
+fn run_to_the_end(tab: BrowserTab) {
+  tab.click("Find a better mix")
+  expect becomes_true(1m, () => tab.is_visible("Find a better mix"))
+}
+
+test "the search lowers the calls, keeps the total and the locks, and is one step to undo" {
+  set_time_limit(120s)
+  tab = open_tab("/")
+  tab.click("Lock R$ 10")
+  run_to_the_end(tab)
+  calls = tab.texts(css(".display output"))[1]
+  expect (calls.to_int() else 19) < 19
+  expect tab.has_text(css(".toast"), "fell from 19 to {calls}.")
+  expect worths(tab).sum() == 200 and worths(tab)[2] == 40 and tab.is_disabled("R$ 10 notes")
+  tab.click("Undo")
+  expect worths(tab) == from_the_bank
+}
+
+test "it says so when it finds nothing" {
+  tab = open_tab("/")
+  set_amount(tab, "1")
+  run_to_the_end(tab)
+  expect tab.is_visible("None of the swaps that were tried did better.")
+}
+
+test "it gives way to whatever is done meanwhile" {
+  tab = open_tab("/")
+  tab.click("Find a better mix")
+  expect becomes_true(5s, () => worths(tab) != from_the_bank)
+  tab.click(each("Stop looking", "Undo", "Even split", "Lock R$ 2", "Next week"))
+  stopped_at = worths(tab)
+  wait(500ms)
+  expect worths(tab) == stopped_at and tab.is_visible("Find a better mix")
+}
