@@ -2,9 +2,9 @@ import test_tabs { css, open_tab }
 
 with test_tabs
 
-test "the page fits a phone" {
+test "the page fits a phone, a tablet and a small laptop" {
   tab = open_tab("/")
-  tab.resize(360, 740)
+  tab.resize(each(360, 800, 1_080), 740)
   expect not tab.overflows_horizontally(css("html"))
 }
 

@@ -1,3 +1,6 @@
+/* As a registered number, the count can glide from one value to the next. */
+@property --packs { syntax: "<number>"; inherits: true; initial-value: 0 }
+
 .compartment {
   --piece-size: 2.1rem;
   --handle: 2.3rem;
@@ -20,12 +23,12 @@
   border-radius: 0.5rem;
   background: #121615;
   box-shadow: inset 0 3px 8px #000, 0 1px 0 #fff2;
+  transition: --packs 0.12s ease-out;
 }
 
 .pile, .handle {
   --length: calc((100% - var(--handle) - 8px) * var(--packs) / var(--most));
   position: absolute;
-  transition: all 0.12s ease-out;
 }
 
 /* The background repeats once for each note or roll. */
@@ -83,7 +86,7 @@ input::-moz-range-thumb { width: var(--handle); height: var(--handle) }
 .locked .lock { background: var(--yellow); color: #1d1a14 }
 
 @media (prefers-reduced-motion: reduce) {
-  .pile, .handle { transition: none }
+  .well { transition: none }
 }
 
 /* On a phone the sliders lie flat, so that a thumb can scroll the page without moving them. */

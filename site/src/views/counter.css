@@ -3,7 +3,7 @@
   display: grid;
   align-content: start;
   gap: 0.4rem;
-  min-height: 9.6rem;
+  min-height: 10.2rem;
   padding: 0.65rem 0.8rem;
   border-radius: 0.7rem;
   background: var(--paper);
@@ -22,6 +22,7 @@ ul { display: flex; flex-wrap: wrap; gap: 0.25rem 0.45rem; min-height: 1.75rem; 
 li { display: flex; align-items: center; gap: 0.15rem; margin: 0; font-size: 0.8rem; font-weight: 700 }
 
 .remark { margin: 0; font-size: 0.8rem }
+.delivery .heap { display: flex; flex-wrap: wrap; align-items: center; gap: 0 0.6rem }
 .stopped .remark { color: var(--alarm) }
 
 @media (max-width: 40rem) {

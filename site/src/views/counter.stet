@@ -41,6 +41,9 @@ pub view Counter() {
         <Heap title="Gets back {price_text(sale.change.total())}" cash={sale.change}/>
       </div>
       <p class="remark">{remark(sale)}</p>
+      if sale.is_call {
+        <div class="delivery"><Heap title="The safe sends" cash={sale.from_safe}/></div>
+      }
     } else {
       <Heap
         title="The drawer opens with {reais_text(shop.today.opening.total())}"
@@ -80,9 +83,7 @@ view Heap(title: Str, cash: Cash) {
 
 fn remark(sale: Sale) -> Text {
   if sale.is_call {
-    sent = sale.from_safe.kinds().map(kind => "{sale.from_safe.count(kind)} × {kind.label}")
-    return "The till stops: nothing in the drawer adds up to {price_text(sale.purchase.owed())}. "
-      + "The safe sends {sent.join(", ")}."
+    return "The till stops: nothing in the drawer adds up to {price_text(sale.purchase.owed())}."
   }
 
   if sale.purchase.owed() == 0 { return "The exact money. Obrigada!" }

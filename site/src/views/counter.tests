@@ -6,17 +6,18 @@ with test_tabs
 test "a call shows what was owed and what the safe sent" {
   tab = open_friday()
   expect text(tab, ".counter h3") == "08:23 · Customer 3 spends R$ 16,20"
-  expect text(tab, ".heap h4") == "Hands over R$ 100,00 | Gets back R$ 83,80"
-  expect text(tab, ".heap:last-child li") == "R$ 50 | R$ 20 | R$ 10 | R$ 2 | R$ 1 | 50c | 25c | 5c"
-  expect text(tab, ".remark")
-    == "The till stops: nothing in the drawer adds up to R$ 83,80. The safe sends 5 × R$ 50, 5 × R$ 20."
+  expect text(tab, ".heaps h4") == "Hands over R$ 100,00 | Gets back R$ 83,80"
+  expect text(tab, ".heaps > :last-child li")
+    == "R$ 50 | R$ 20 | R$ 10 | R$ 2 | R$ 1 | 50c | 25c | 5c"
+  expect text(tab, ".remark") == "The till stops: nothing in the drawer adds up to R$ 83,80."
+  expect text(tab, ".delivery li") == "R$ 50 ×5 | R$ 20 ×5"
 }
 
 test "the buttons step from customer to customer" {
   tab = open_friday()
   tab.click("Previous customer")
-  expect text(tab, ".heap:first-child li") == "R$ 100 | 10c ×2"
-  expect text(tab, ".heap:last-child li") == "R$ 20 | R$ 10 ×2 | R$ 5 | R$ 2"
+  expect text(tab, ".heaps > :first-child li") == "R$ 100 | 10c ×2"
+  expect text(tab, ".heaps > :last-child li") == "R$ 20 | R$ 10 ×2 | R$ 5 | R$ 2"
   expect text(tab, ".remark")
     == "The usual change isn't there, so the operator makes do with 5 pieces."
   tab.click("Next customer")

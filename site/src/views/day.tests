@@ -12,7 +12,7 @@ test "the tabs, the display and the headline count the calls" {
   expect text(tab, ".verdict") == "The till stops 3 times, first at 13:45"
   show_day(tab, :friday)
   expect text(tab, ".display output") == "7 | 19"
-  expect tab.has_text(css(".display"), "Friday's calls")
+  expect tab.has_text(css(".display"), "Fri calls")
   expect tab.is_visible("Payday, and big notes all round. 100 customers pay in cash.")
 }
 

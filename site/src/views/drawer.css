@@ -68,6 +68,6 @@ h2 {
 
 @media (max-width: 40rem) {
   /* The counts stay in sight while the lower sliders are moved. */
-  .display { position: sticky; top: 0.25rem; z-index: 1; grid-template-columns: 5rem 1fr auto }
+  .display { position: sticky; top: 0.25rem; z-index: 1 }
   .tray { grid-template-columns: minmax(0, 1fr) }
 }

@@ -13,8 +13,8 @@ pub view Drawer() {
         "Float in reais"
         <input inputmode="numeric" value={till.mix.amount} on.change={till.set_amount(value)}/>
       </label>
-      <CallCounter label="{shop.day.label}'s calls" calls={shop.today.call_count()}/>
-      <CallCounter label="The week's calls" calls={shop.week.sum(day => day.call_count())}/>
+      <CallCounter label="{shop.day.short_label()} calls" calls={shop.today.call_count()}/>
+      <CallCounter label="Week's calls" calls={shop.week.sum(day => day.call_count())}/>
     </div>
     <TrayRow title="Notes" kinds={compartments.filter(kind => not kind.is_coin())}/>
     <TrayRow title="Rolls of 20 coins" kinds={compartments.filter(kind => kind.is_coin())}/>

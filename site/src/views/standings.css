@@ -4,7 +4,7 @@ header { display: flex; flex-wrap: wrap; justify-content: space-between; gap: 0.
 hgroup { flex: 0 1 34rem }
 hgroup p { margin: 0; color: var(--muted-foreground); font-size: 0.8rem }
 h2 { margin: 0; font: 700 1.55rem / 1.2 var(--font-heading) }
-strong { overflow-wrap: anywhere }
+.standings :global(.wrap) { min-width: 7rem; overflow-wrap: anywhere }
 
 .place { display: inline-grid; place-content: center; width: 1.7rem; height: 1.7rem; font-weight: 700 }
 .first { border-radius: 50%; background: var(--yellow); box-shadow: inset 0 0 0 2px #0002; color: #1d1a14 }
@@ -28,9 +28,14 @@ strong { overflow-wrap: anywhere }
 .unused { background: var(--paper); color: var(--muted-foreground) }
 
 .buttons { display: inline-flex; align-items: center; gap: 0.3rem }
-.load { width: 6.6rem; white-space: nowrap }
+.load { width: 4.6rem; white-space: nowrap }
 
-@media (max-width: 40rem) {
+@media (max-width: 72rem) {
   .miniature { display: inline-grid; grid-template-columns: repeat(5, auto) }
   .slot.money-note_2 { margin-left: 0 }
+}
+
+/* A tablet is too narrow for the miniatures, and too wide for the table to become cards. */
+@media (40rem < width < 60rem) {
+  .standings :global(tr > :nth-child(3)) { display: none }
 }

@@ -22,19 +22,18 @@ live rows = saved.standings.map(standing => Row {
 })
 
 live columns = [
-  column("place", "Rank", width: 84),
-  column("name", "Mix", cell_class: "wrap card-top"),
-  column("split", "Rolls and notes", width: 390, has_data: false),
-  column("amount", "Float", width: 90),
-  column("day_calls", "{shop.day.short_label()} calls", width: 110),
-  column("week_calls", "Week's calls", width: 124),
-  column("fistfuls", "Fistfuls", width: 94),
-  data_table.actions_column("Actions", width: 170),
+  column("place", "Rank"),
+  column("name", "Mix", cell_class: "wrap"),
+  column("split", "Rolls and notes", has_data: false),
+  column("amount", "Float"),
+  column("day_calls", "{shop.day.short_label()} calls"),
+  column("week_calls", "Week's calls"),
+  column("fistfuls", "Fistfuls"),
+  data_table.actions_column("Actions", width: 150),
 ]
 
 pub view Standings() {
-  live table =
-    data_table.table(@rows, row => row.name, @columns, default_sort: "place", is_paged: false)
+  live table = data_table.table(@rows, row => row.name, @columns, default_sort: "place")
 
   <section class="panel standings" aria-label="Saved mixes">
     <header>
@@ -65,6 +64,7 @@ pub view Standings() {
         }
       }
     </data_table.Table>
+    if @table.page_count > 1 { <data_table.Footer table={@table}/> }
   </section>
 }
 
@@ -88,7 +88,7 @@ view Actions(name: Str, mix: Mix) {
       disabled={mix == till.mix}
       on.click={till.load(mix)}
     >
-      if mix == till.mix { "In the drawer" } else { "Load" }
+      if mix == till.mix { "Loaded" } else { "Load" }
     </button>
     <button class="ghost icon small" aria-label="Delete {name}" on.click={saved.delete(name)}>
       <Icon name={icons.trash_2}/>
