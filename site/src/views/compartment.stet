@@ -30,7 +30,8 @@ pub view Compartment(kind: Denomination) {
         aria-label="{kind.label} {@unit}s"
         aria-valuetext={@packs_text}
         on.pointerdown={@grabbed_at = @packs}
-        on.keydown={@grabbed_at = none}
+        on.pointerup={@grabbed_at = none}
+        on.pointercancel={@grabbed_at = none}
         on.input={till.slide(kind, @grabbed_at else @packs, value)}
       />
     </div>

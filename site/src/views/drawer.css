@@ -66,6 +66,11 @@ h2 {
 .hint { margin: 0 0.2rem; color: #b4beb9; font-size: 0.8rem }
 .refusal { color: var(--yellow) }
 
+/* If the drawer grew with the panel beside it, a slider could move under the pointer. */
+@media (width > 66rem) {
+  .drawer { max-height: 46rem }
+}
+
 @media (max-width: 40rem) {
   /* The counts stay in sight while the lower sliders are moved. */
   .display { position: sticky; top: 0.25rem; z-index: 1 }
