@@ -75,9 +75,14 @@ pub type Replay { pub readonly opening: Cash, pub readonly sales: List<Sale> }
     @sales[at].before == if at == 0 { @opening } else { @sales[at - 1].after }
   }
 
+// Every purchase is served once, and in its turn.
+pub spec fn Replay.is_of(self, purchases: [Purchase]) -> Bool {
+  @sales.size == purchases.size
+    and every at in 0..purchases.size { @sales[at].purchase == purchases[at] }
+}
+
 pub fn Replay.new(opening: Cash, purchases: [Purchase]) -> Replay {
-  claim result.opening == opening and result.sales.size == purchases.size
-  claim every at in 0..purchases.size { result.sales[at].purchase == purchases[at] }
+  claim result.opening == opening and result.is_of(purchases)
 
   var sales = List<Sale>()
   for purchase in purchases {
@@ -89,6 +94,11 @@ pub fn Replay.new(opening: Cash, purchases: [Purchase]) -> Replay {
 
 // The till opens with the same mix every morning.
 pub fn replay_week(mix: Mix, week: [List<Purchase>]) -> List<Replay> {
+  claim result.size == week.size
+  claim every day in 0..week.size {
+    result[day].opening == mix.cash() and result[day].is_of(week[day])
+  }
+
   week.map(purchases => Replay(mix.cash(), purchases))
 }
 
