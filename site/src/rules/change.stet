@@ -18,6 +18,7 @@ pub fn make_change(drawer: Cash, owed: Size) -> Cash? {
     liked: drawer.count(kind),
   })
 
+  // Any part of the drawer is one of the choices that the search covers.
   prove every part: Cash {
     if drawer.holds(part) { search.can_reach(piles, 12, part.total()) }
   } by {

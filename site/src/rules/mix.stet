@@ -70,6 +70,8 @@ fn fit(amount: Amount, liked: Tray, locked: [Denomination]) -> Mix? {
   taken = try search.pick(piles, free)
   var packs = kept
   for at in 0..12 { packs[at] += taken[11 - at] }
+
+  // These steps match each compartment to its pile, which gives the total and the room.
   prove every at in 0..12 { packs[at] == kept[at] + taken[11 - at] }
   prove every at in 0..12 { piles[11 - at].worth == Denomination.all[at].pack_worth() }
   prove every at in 0..12 { kept[at] + piles[11 - at].size <= Denomination.all[at].room }
@@ -77,7 +79,7 @@ fn fit(amount: Amount, liked: Tray, locked: [Denomination]) -> Mix? {
   Mix { amount, packs }
 }
 
-// Divides an amount so that each compartment gets about its percentage.
+// Divides an amount so that each compartment gets about its percentage. They go from 5c to R$ 50.
 pub fn Mix.by_shares(amount: Amount, percents: [Int; 10]) -> Mix {
   claim result.amount == amount
 
