@@ -28,3 +28,9 @@ test "mixes that tie share a place, and keep their order" {
   places = standings.map(it => "{place_of(it.score, standings)} {it.saved.name}")
   expect places == ["1 b", "1 a", "3 bank"]
 }
+
+test "of two mixes with the same calls, the one with fewer fistfuls is listed first" {
+  day: List<Purchase> = [Purchase { minute: 500, price: 5_000, paid: Cash.of([:note_100]) }]
+  standings = rank([named("coins", :coins), named("bank", :bank)], [day])
+  expect standings.map(it => it.saved.name) == ["bank", "coins"]
+}

@@ -51,3 +51,9 @@ test "each call has a bell that goes to it, and another day starts at its own fi
   show_day(tab, :monday)
   expect text(tab, ".clock") == "17:09"
 }
+
+test "what has run out is marked, apart from the notes that no float has" {
+  tab = open_friday()
+  tab.type("Time of day", "495")
+  expect text(tab, ".lane:has(.gone) .piece") == "R$ 20 | R$ 50"
+}

@@ -146,3 +146,10 @@ test "a change in another tab isn't lost to a slide or an Undo in this one" {
   tab.type("50c rolls", "3")
   expect worths(tab).sum() == 300
 }
+
+test "a pile is drawn as high as its rolls" {
+  tab = open_tab("/")
+  two_rolls = tab.bounding_box(css(".compartment.money-coin_5 .pile")).height
+  one_roll = tab.bounding_box(css(".compartment.money-coin_10 .pile")).height
+  expect one_roll > 5.0 and (two_rolls - 2.0 * one_roll).abs() < 0.1
+}

@@ -79,3 +79,12 @@ test "the examples stay deleted" {
   tab.reload()
   expect tab.is_visible("Nothing is saved. Save a mix, and then try to beat it.")
 }
+
+test "a smaller float is listed with its own amount, in the last place that it was promised" {
+  tab = open_tab("/")
+  set_amount(tab, "1")
+  expect text(tab, ".outlook").ends_with("it would rank #3.")
+  save(tab, "Nearly nothing")
+  expect ranking(tab)[1] == "2, The bank's bag, R$ 200, 3, 19, 24"
+  expect ranking(tab)[2].starts_with("3, Nearly nothing, R$ 1, ")
+}
