@@ -6,7 +6,11 @@ pub fn text(tab: BrowserTab, selector: Str) -> Text { tab.texts(css(selector)).j
 
 // The reais in each compartment: the five notes and then the five coins, each from the smallest.
 pub fn worths(tab: BrowserTab) -> List<Int> {
-  tab.texts(css(".worth")).filter_map(worth => worth.replace("R$ ", "").to_int())
+  tab.texts(css(".worth")).map(worth => reais_in(worth))
+}
+
+fn reais_in(shown: Str) -> Int {
+  shown.replace("R$ ", "").replace(".", "").to_int() else panic("a worth isn't in whole reais")
 }
 
 pub const from_the_bank: List<Int> = [16, 15, 40, 40, 50, 2, 2, 5, 10, 20]

@@ -85,6 +85,19 @@ test "a new amount keeps the small money" {
   expect tab.value("R$ 50 notes") == "7"
 }
 
+test "the largest float adds up, through a slide and each preset" {
+  tab = open_tab("/")
+  set_amount(tab, "2000")
+  expect worths(tab) == [16, 15, 40, 40, 1_850, 2, 2, 5, 10, 20]
+  expect tab.texts(css(".subtotal")) == ["R$ 1.961", "R$ 39"]
+  tab.type("R$ 20 notes", "57")
+  expect worths(tab) == [16, 15, 40, 1_140, 750, 2, 2, 5, 10, 20]
+  for preset in ["From the bank", "Even split", "Coins first"] {
+    tab.click(preset)
+    expect worths(tab).size == 10 and worths(tab).sum() == 2_000
+  }
+}
+
 test "an amount that isn't whole reais in range changes nothing" {
   tab = open_tab("/")
   set_amount(tab, each("", "0", "-5", "2001", "12.5", "lots"))
