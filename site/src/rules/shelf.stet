@@ -14,9 +14,28 @@ pub Shelf is Json
 
 pub fn Shelf.new() -> Shelf { Shelf { mixes: [] } }
 
+pub fn Shelf.name_of(self, mix: Mix) -> Text? {
+  claim (result is none) == every saved in @mixes { saved.mix != mix }
+  claim if result is some(name) {
+    any saved in @mixes { saved.name == name and saved.mix == mix }
+  }
+
+  @mixes.first_where(saved => saved.mix == mix)?.name
+}
+
 // A name that's taken gets a number, so saving never replaces another mix.
 pub fn Shelf.add(edit self, wanted_name: Str, mix: Mix) {
-  claim @mixes[..old @mixes.size] == old @mixes and @mixes.last()?.mix == mix
+  // The same mix isn't saved twice. This isn't a claim on Shelf, since an earlier version could
+  // save twins, and a stored shelf that breaks a claim is set aside with all of its mixes.
+  spec was_saved = any saved in old @mixes { saved.mix == mix }
+  claim if was_saved { identical(self, old self) }
+  claim if not was_saved {
+    @mixes.size == old @mixes.size + 1 and @mixes.last()?.mix == mix
+  }
+
+  claim @mixes[..old @mixes.size] == old @mixes
+
+  if @name_of(mix) is not none { return }
 
   trimmed = unicode.trim(wanted_name)
   stem = if trimmed.is_empty() { "My mix" } else { trimmed }
@@ -30,5 +49,14 @@ pub fn Shelf.add(edit self, wanted_name: Str, mix: Mix) {
 }
 
 pub fn Shelf.remove(edit self, name: Str) -> SavedMix? {
+  // Just the mix with that name goes, and the rest keep their order.
+  claim (result is none) == every saved in old @mixes { saved.name != name }
+  claim if result is none { identical(self, old self) }
+  claim every at, saved in old @mixes {
+    if saved.name == name {
+      result == saved and @mixes == (old @mixes)[..at] + (old @mixes)[at + 1..]
+    }
+  }
+
   @mixes.remove(try @mixes.find_where(saved => saved.name == name))
 }

@@ -2,7 +2,7 @@
 import storage
 import widgets/toasts
 import ../rules/mix { Mix, Preset }
-import ../rules/ranking { rank }
+import ../rules/ranking { SavedMix, rank }
 import ../rules/shelf { Shelf }
 import ./shop
 import ./till
@@ -25,5 +25,13 @@ pub action delete(name: Text) {
   overlap if running
 
   removed = @shelf.change(it => it.remove(name)) else return
-  if await toasts.show_with_button("Deleted “{name}”", "Put it back") { add(name, removed.mix) }
+  if await toasts.show_with_button("Deleted “{name}”", "Put it back") { put_back(removed) }
+}
+
+fn put_back(removed: SavedMix) {
+  if @shelf.value.name_of(removed.mix) is some(name) {
+    toasts.show("That mix is already saved as “{name}”.")
+  } else {
+    add(removed.name, removed.mix)
+  }
 }

@@ -72,6 +72,37 @@ test "a deleted mix can be put back" {
   expect ranking(tab) == before
 }
 
+test "a deleted mix isn't put back if it has been saved again, in this tab or another" {
+  tab = open_tab("/")
+  tab.click("Delete The bank's bag")
+  if each(true, false) { save(tab, "again") } else { save(open_tab("/"), "again") }
+  tab.click("Put it back")
+  expect ranking(tab)
+    == ["1, A bit of everything, R$ 200, 0, 13, 68", "2, again, R$ 200, 3, 19, 24"]
+  expect tab.is_visible("That mix is already saved as “again”.")
+}
+
+test "a mix that's put back doesn't replace one that has taken its name" {
+  tab = open_tab("/")
+  tab.click("Delete The bank's bag")
+  tab.click("Coins first")
+  save(tab, "The bank's bag")
+  tab.click("Put it back")
+  expect ranking(tab) == [
+    "1, The bank's bag, R$ 200, 0, 7, 32",
+    "2, A bit of everything, R$ 200, 0, 13, 68",
+    "3, The bank's bag 2, R$ 200, 3, 19, 24",
+  ]
+}
+
+test "a mix that an earlier version saved twice is still there, and the two share a place" {
+  tab = open_tab("/")
+  bag = `"mix":{"amount":200,"packs":[2,1,1,1,1,8,3,4,2,1,0,0]}`
+  tab.store(:local, "mixes", `{"mixes":[{"name":"b",` + bag + `},{"name":"a",` + bag + `}]}`)
+  tab.reload()
+  expect ranking(tab) == ["1, b, R$ 200, 3, 19, 24", "1, a, R$ 200, 3, 19, 24"]
+}
+
 test "the examples stay deleted" {
   tab = open_tab("/")
   tab.click("Delete A bit of everything")
