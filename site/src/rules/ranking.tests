@@ -1,5 +1,6 @@
 import ./mix { Preset }
 import ./money { Cash }
+import ./plain_till { plain_calls, plain_day, plain_fistfuls }
 
 expect rank([], []).is_empty()
 
@@ -33,4 +34,28 @@ test "of two mixes with the same calls, the one with fewer fistfuls is listed fi
   day: List<Purchase> = [Purchase { minute: 500, price: 5_000, paid: Cash.of([:note_100]) }]
   standings = rank([named("coins", :coins), named("bank", :bank)], [day])
   expect standings.map(it => it.saved.name) == ["bank", "coins"]
+}
+
+// These are the mixes and the weeks that the page tests show.
+test "the plain till gives the page tests' scores" {
+  bank = Preset.bank.mix(200)
+  slid = bank.slide(:coin_50, 1, 6, []) else panic("six rolls fit")
+  (mix, week, calls, fistfuls) = each(
+    (bank, 1, 19, 24),
+    (bank, 2, 13, 21),
+    (slid, 1, 11, 28),
+    (Preset.even.mix(200), 1, 13, 68),
+    (Preset.even.mix(200), 2, 11, 82),
+    (Preset.coins.mix(200), 1, 7, 32),
+  )
+
+  purchases = customers.week_of_purchases(week)
+  days = purchases.map(day => plain_day(mix.cash().counts.map(count => Int(count)), day))
+  plain = Score {
+    daily_calls: days.map(day => plain_calls(day)),
+    fistfuls: days.sum(day => plain_fistfuls(day)),
+  }
+
+  expect Score.of(mix, purchases) == plain
+  expect (plain.daily_calls.sum(), plain.fistfuls) == (calls, fistfuls)
 }

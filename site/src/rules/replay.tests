@@ -1,5 +1,6 @@
 import ./customers { Day }
 import ./mix { Amount, Preset }
+import ./plain_till { PlainSale, plain_day }
 
 fn buy(minute: Int, price: Size, paid: [Denomination]) -> Purchase {
   Purchase { minute, price, paid: Cash.of(paid) }
@@ -33,4 +34,42 @@ test "the till balances at closing" (week: Int, day: Day, preset: Preset, amount
   replay = Replay(preset.mix(amount).cash(), customers.purchases(week, day))
   taken_in = replay.sales.sum(sale => sale.purchase.price + sale.from_safe.total())
   expect replay.drawer_at(customers.closing).total() == amount * 100 + taken_in
+}
+
+fn listed(cash: Cash) -> List<Int> { cash.counts.map(count => Int(count)) }
+
+fn expect_plain_answers(opening: Cash, purchases: [Purchase]) {
+  sales = Replay(opening, purchases).sales
+  plain = plain_day(listed(opening), purchases)
+  expect sales.size == plain.size
+  for at, sale in sales {
+    expect plain[at] == PlainSale {
+      is_call: sale.is_call,
+      from_safe: listed(sale.from_safe),
+      change: listed(sale.change),
+      after: listed(sale.after),
+    }
+  }
+}
+
+test "a made-up day goes as it does at the plain till" (
+  week: Int,
+  day: Day,
+  preset: Preset,
+  amount: Amount,
+) {
+  expect_plain_answers(preset.mix(amount).cash(), customers.purchases(week, day))
+}
+
+// With so few of each piece, most change is awkward or needs a call.
+type Few = Int where 0 <= it <= 3
+
+test "sales from a thin drawer go as they do at the plain till" (
+  counts: [Few; 12],
+  payments: [(Denomination, u16); 4],
+) {
+  var opening = Cash {}
+  for at, count in counts { opening.counts[at] = count }
+  purchases = payments.map(((piece, spent)) => buy(500, 5 * Int(spent) % piece.centavos, [piece]))
+  expect_plain_answers(opening, purchases)
 }

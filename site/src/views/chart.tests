@@ -1,5 +1,7 @@
 import test_tabs { BrowserTab, css, open_tab }
 import ../helpers { open_friday, show_day, text }
+import ../rules/customers { Day }
+import ../rules/plain_till { plain_calls, plain_day }
 
 with test_tabs
 
@@ -56,4 +58,22 @@ test "what has run out is marked, apart from the notes that no float has" {
   tab = open_friday()
   tab.type("Time of day", "495")
   expect text(tab, ".lane:has(.gone) .piece") == "R$ 20 | R$ 50"
+}
+
+test "after every sale, the page shows the plain till's drawer and its calls" {
+  set_time_limit(120s)
+  (week, day) = each((1, Day.monday), (1, Day.wednesday), (1, Day.friday), (52, Day.sunday))
+  purchases = customers.purchases(week, day)
+  sales = plain_day([40, 20, 20, 20, 20, 8, 3, 4, 2, 1, 0, 0], purchases)
+
+  tab = open_tab("/")
+  tab.store(:local, "calendar", "\{\"week\":{week},\"day\":\"{day.name}\"}")
+  expect tab.count(css(".call")) == plain_calls(sales)
+  for at, sale in sales {
+    minute = purchases[at].minute
+    tab.type("Time of day", "{minute}")
+    expect counts(tab) == sale.after.map(count => "{count}").join(" ")
+    expect tab.is_visible("Call at {clock_text(minute)}") == sale.is_call
+    expect tab.is_visible("The safe sends") == sale.is_call
+  }
 }

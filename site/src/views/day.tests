@@ -1,4 +1,5 @@
-// The figures in the page tests were worked out from the same purchases by a separate program.
+// The figures in the page tests are those of rules/plain_till.tests. It's compared with the scores
+// in rules/ranking.tests, and with the page itself in chart.tests.
 import test_tabs { css, open_tab }
 import ../helpers { show_day, text }
 
