@@ -11,6 +11,16 @@ pub const handful = 10
 pub data Score { daily_calls: List<Int>, fistfuls: Int }
 
 pub fn Score.of(mix: Mix, week: [List<Purchase>]) -> Score {
+  // A score counts the calls and the fistfuls in the very replays that the page shows.
+  spec replays = replay_week(mix, week)
+  claim result.daily_calls.size == week.size
+  claim every day in 0..week.size {
+    result.daily_calls[day] == replays[day].sales.count(sale => sale.is_call)
+  }
+
+  claim result.fistfuls
+    == replays.sum(day => day.sales.count(sale => sale.change.counts.sum() > 10))
+
   days = replay_week(mix, week)
   Score {
     daily_calls: days.map(day => day.call_count()),
@@ -20,7 +30,19 @@ pub fn Score.of(mix: Mix, week: [List<Purchase>]) -> Score {
 
 pub fn Score.calls(self) -> Int { @daily_calls.sum() }
 
+// The fewest calls in the week wins, and ties go to the fewest fistfuls.
+pub spec fn is_better(score: Score, other: Score) -> Bool {
+  score.daily_calls.sum() < other.daily_calls.sum()
+    or (score.daily_calls.sum() == other.daily_calls.sum() and score.fistfuls < other.fistfuls)
+}
+
+pub spec fn is_tie(score: Score, other: Score) -> Bool {
+  score.daily_calls.sum() == other.daily_calls.sum() and score.fistfuls == other.fistfuls
+}
+
 pub fn Score.beats(self, other: Score) -> Bool {
+  claim result == is_better(self, other)
+
   // Fistfuls only ever settle a tie.
   claim if @calls() != other.calls() { result == (@calls() < other.calls()) }
 
@@ -32,6 +54,14 @@ pub SavedMix is Json
 
 pub data Standing { saved: SavedMix, score: Score }
 
+pub spec fn is_in_order(standings: [Standing]) -> Bool {
+  every later in 0..standings.size {
+    every earlier in 0..later {
+      not is_better(standings[later].score, standings[earlier].score)
+    }
+  }
+}
+
 // Best first. Mixes that tie stay in the order that they were saved in.
 pub fn rank(mixes: [SavedMix], week: [List<Purchase>]) -> List<Standing> {
   // Every mix is there once, and is scored on the same purchases as the others.
@@ -42,11 +72,43 @@ pub fn rank(mixes: [SavedMix], week: [List<Purchase>]) -> List<Standing> {
 
   claim every at in 1..result.size { result[at - 1].score.calls() <= result[at].score.calls() }
 
+  // No mix is listed below one that it beats.
+  claim is_in_order(result)
+
+  // Of two that tie, the one that was saved first is listed first.
+  claim every later in 0..result.size {
+    every earlier in 0..later {
+      if is_tie(result[earlier].score, result[later].score) {
+        appears_before(mixes, result[earlier].saved, result[later].saved)
+      }
+    }
+  }
+
   standings = mixes.map(saved => Standing { saved, score: Score.of(saved.mix, week) })
   standings.sorted_by(standing => (standing.score.calls(), standing.score.fistfuls))
 }
 
 // Scores that tie share a place.
 pub fn place_of(score: Score, standings: [Standing]) -> Int {
+  claim result == 1 + standings.count(standing => is_better(standing.score, score))
+
+  // In a ranking, a score's place is the number of the first row that doesn't beat it. So the
+  // places go 1, 1, 3, and a mix that isn't saved yet is promised the place that it would get.
+  claim if is_in_order(standings) {
+    every at, standing in standings { is_better(standing.score, score) == (at + 1 < result) }
+  }
+
   1 + standings.count(standing => standing.score.beats(score))
+}
+
+// Of two mixes in a ranking, the better has the better place, and they share one only if they tie.
+pub proof fn places_are_fair(standings: [Standing], one: Int, other: Int) {
+  require 0 <= one < standings.size, 0 <= other < standings.size, is_in_order(standings)
+
+  spec score = standings[one].score
+  spec other_score = standings[other].score
+  claim is_better(score, other_score)
+    == (place_of(score, standings) < place_of(other_score, standings))
+  claim is_tie(score, other_score)
+    == (place_of(score, standings) == place_of(other_score, standings))
 }

@@ -102,7 +102,14 @@ pub fn replay_week(mix: Mix, week: [List<Purchase>]) -> List<Replay> {
   week.map(purchases => Replay(mix.cash(), purchases))
 }
 
-pub fn Replay.call_count(self) -> Int { @sales.count(sale => sale.is_call) }
+pub fn Replay.call_count(self) -> Int {
+  // A day is only called clear if the drawer could pay every customer.
+  claim (result == 0) == every sale in @sales {
+    can_pay(sale.before.plus(sale.purchase.paid), sale.change.total())
+  }
+
+  @sales.count(sale => sale.is_call)
+}
 
 pub fn Replay.call_minutes(self) -> List<Int> {
   @sales.filter(sale => sale.is_call).map(sale => sale.purchase.minute)
