@@ -144,6 +144,19 @@ pub fn Mix.with_swap(self, from: Denomination, to: Denomination, worth: Int) -> 
     }
   }
 
+  spec taken = worth / from.pack_worth()
+  spec given = worth / to.pack_worth()
+  claim if from != to
+      and worth >= 0
+      and worth % from.pack_worth() == 0
+      and worth % to.pack_worth() == 0 {
+    (result is none) == (taken > @packs_of(from) or @packs_of(to) + given > to.room)
+  }
+
+  claim if from != to and result is some(mix) {
+    mix.packs_of(from) == @packs_of(from) - taken and mix.packs_of(to) == @packs_of(to) + given
+  }
+
   var packs = @packs
   packs[Int(from)] = try Packs.of(@packs_of(from) - worth / from.pack_worth())
   packs[Int(to)] = try Packs.of(@packs_of(to) + worth / to.pack_worth())

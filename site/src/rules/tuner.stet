@@ -3,7 +3,7 @@
 import ./customers { Purchase }
 import ./mix { Mix, compartments }
 import ./money { Denomination }
-import ./ranking { Score }
+import ./ranking { Score, is_better }
 
 // Large swaps come first, since they get furthest.
 const swap_worths = [10_000, 5_000, 4_000, 2_000, 1_000, 500, 200]
@@ -35,17 +35,59 @@ pub type Tuner {
   tried: Size = 0,
   misses_in_a_row: Size = 0,
 }
+  // The score is always that of the best mix.
+  claim @score == Score.of(@best, @week)
+  // The swaps that have been tried since the last one that helped don't help this mix.
+  claim @misses_in_a_row <= @tried
+  claim every turn in @tried - @misses_in_a_row..@tried {
+    not helps(swaps[turn % swaps.size], @best, @locked, @week)
+  }
+
+spec fn helps(swap: Swap, mix: Mix, locked: [Denomination], week: [List<Purchase>]) -> Bool {
+  not locked.has(swap.from)
+    and not locked.has(swap.to)
+    and mix.with_swap(swap.from, swap.to, swap.worth) is some(swapped)
+    and is_better(Score.of(swapped, week), Score.of(mix, week))
+}
 
 pub fn Tuner.new(start: Mix, locked: [Denomination], week: [List<Purchase>]) -> Tuner {
+  claim result.best == start and result.locked == locked and result.week == week
+
   Tuner { best: start, score: Score.of(start, week), locked, week }
 }
 
-pub fn Tuner.is_done(self) -> Bool { @misses_in_a_row >= swaps.size }
+pub fn Tuner.is_done(self) -> Bool {
+  // It only ends when no swap helps.
+  claim if result {
+    every swap in swaps { not helps(swap, @best, @locked, @week) }
+  }
+
+  // Each swap had its turn among the last `swaps.size`.
+  prove every at in 0..swaps.size {
+    if @misses_in_a_row >= swaps.size { not helps(swaps[at], @best, @locked, @week) }
+  } by {
+    prove not helps(swaps[last_turn_of(at, @tried) % swaps.size], @best, @locked, @week)
+  }
+
+  @misses_in_a_row >= swaps.size
+}
+
+spec fn last_turn_of(at: Int, tried: Int) -> Int {
+  require 0 <= at < swaps.size <= tried
+  claim tried - swaps.size <= result < tried and result % swaps.size == at
+
+  tried - 1 - (tried - 1 - at) % swaps.size
+}
 
 // Tries one swap.
 pub fn Tuner.step(edit self) {
   claim @best.amount == old @best.amount
   claim every kind in @locked { @best.packs_of(kind) == old @best.packs_of(kind) }
+  claim @locked == old @locked and @week == old @week
+
+  // It either finds a mix that's strictly better, or keeps its mix and comes a step nearer its end.
+  claim is_better(@score, old @score)
+    or (@best == old @best and @misses_in_a_row == old @misses_in_a_row + 1)
 
   swap = swaps[@tried % swaps.size]
   @tried += 1

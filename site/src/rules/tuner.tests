@@ -25,3 +25,15 @@ test "it works around a lock" {
 test "it leaves alone a mix that can't be beaten" {
   expect tuned(Preset.bank.mix(200), [], needs_a_ten) == Preset.bank.mix(200)
 }
+
+test "there's a swap from each compartment to each other one" {
+  for from in compartments {
+    for to in compartments {
+      expect swaps.any(swap => swap.from == from and swap.to == to) == (from != to)
+    }
+  }
+
+  for swap in swaps {
+    expect swap.worth % swap.from.pack_worth() == 0 and swap.worth % swap.to.pack_worth() == 0
+  }
+}
