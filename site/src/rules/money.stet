@@ -71,6 +71,14 @@ pub fn Cash.minus(self, part: Cash) -> Cash {
   rest
 }
 
+// Whether `one` has more than `other` of the largest denomination in which they differ.
+pub spec fn has_larger_pieces(one: Cash, other: Cash) -> Bool {
+  any at in 0..12 {
+    one.counts[at] > other.counts[at]
+      and every larger in at + 1..12 { one.counts[larger] == other.counts[larger] }
+  }
+}
+
 // The way to count out an amount when nothing is short: the largest pieces first.
 pub fn usual_pieces(amount: Size, largest: Denomination = :note_200) -> Cash {
   claim if amount % 5 == 0 { result.total() == amount }

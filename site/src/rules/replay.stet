@@ -1,5 +1,5 @@
 // Replays a day's purchases against a drawer.
-import ./change { can_pay, make_change }
+import ./change { can_pay, is_best_change, make_change }
 import ./customers { Purchase }
 import ./mix { Mix }
 import ./money { Cash, Denomination, usual_pieces }
@@ -26,6 +26,8 @@ pub type Sale {
   claim @is_call == not can_pay(@before.plus(@purchase.paid), @change.total())
   // Money never comes from the safe without a call.
   claim @is_call or @from_safe.total() == 0
+  // Of the combinations that work, the operator gives the one with the most of the largest pieces.
+  claim @is_call or is_best_change(@change, @before.plus(@purchase.paid))
 
 fn serve(before: Cash, purchase: Purchase) -> Sale {
   claim result.before == before and result.purchase == purchase

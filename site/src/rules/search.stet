@@ -41,6 +41,51 @@ pub proof fn every_choice_is_reached(piles: [Pile], taken: [Size], count: Int) {
   }
 }
 
+// Whether `one` is nearer to `liked` than `other` is. Of two that are as near, the smaller wins.
+pub spec fn is_nearer(one: Int, other: Int, liked: Int) -> Bool {
+  (one - liked).abs() < (other - liked).abs()
+    or ((one - liked).abs() == (other - liked).abs() and one < other)
+}
+
+// None of the first `count` piles could give a number nearer to its liked one, and leave an amount
+// that the piles before it can reach.
+pub spec fn is_nearest(piles: [Pile], taken: [Size], count: Int) -> Bool {
+  require 0 <= count <= piles.size, count <= taken.size
+
+  if count == 0 { return true }
+  pile = piles[count - 1]
+  is_nearest(piles, taken, count - 1) and every other in 0..pile.size + 1 {
+    if is_nearer(other, taken[count - 1], pile.liked) {
+      not can_reach(piles, count - 1, worth_of(piles, taken, count) - other * pile.worth)
+    }
+  }
+}
+
+// Another choice of the same worth does no better at the last pile where the two differ.
+pub proof fn no_choice_is_nearer(piles: [Pile], taken: [Size], other: [Size], count: Int, at: Int) {
+  require 0 <= at < count <= piles.size, count <= taken.size, count <= other.size
+  require is_nearest(piles, taken, count)
+  require every pile in 0..count { other[pile] <= piles[pile].size }
+  require worth_of(piles, other, count) == worth_of(piles, taken, count)
+  require every later in at + 1..count { other[later] == taken[later] }
+  claim not is_nearer(other[at], taken[at], piles[at].liked)
+
+  if at == count - 1 {
+    every_choice_is_reached(piles, other, at)
+    prove can_reach(piles, at, worth_of(piles, taken, count) - other[at] * piles[at].worth)
+  } else {
+    no_choice_is_nearer(piles, taken, other, count - 1, at)
+  }
+}
+
+proof fn later_piles_are_ignored(piles: [Pile], taken: [Size], next: Size, count: Int) {
+  require 0 <= count <= piles.size, count <= taken.size
+  claim worth_of(piles, taken + [next], count) == worth_of(piles, taken, count)
+  claim is_nearest(piles, taken + [next], count) == is_nearest(piles, taken, count)
+
+  if count > 0 { later_piles_are_ignored(piles, taken, next, count - 1) }
+}
+
 // Returns how many to take from each pile. The last pile gets as near to its liked number as it
 // can, then the one before it, and so on.
 pub fn pick(piles: [Pile], amount: Size) -> List<Size>? {
@@ -48,6 +93,7 @@ pub fn pick(piles: [Pile], amount: Size) -> List<Size>? {
   claim if result is some(taken) {
     taken.size == piles.size
       and worth_of(piles, taken, piles.size) == amount
+      and is_nearest(piles, taken, piles.size)
       and every at in 0..piles.size { taken[at] <= piles[at].size }
   }
 
@@ -72,6 +118,7 @@ fn pick_from_first(
   claim if result is some(taken) {
     taken.size == count
       and worth_of(piles, taken, count) == amount
+      and is_nearest(piles, taken, count)
       and every at in 0..count { taken[at] <= piles[at].size }
   }
 
@@ -89,6 +136,7 @@ fn pick_from_first(
   var below: Int = aim, above: Int = aim + 1
   while below >= 0 or above <= most {
     invariant -1 <= below < above <= most + 1 and are_dead_ends(piles, dead_ends)
+    invariant below <= aim < above
     invariant every tried in below + 1..above {
       not can_reach(piles, count - 1, amount - tried * pile.worth)
     }
@@ -97,6 +145,7 @@ fn pick_from_first(
     next = if goes_down { below } else { above }
     if pick_from_first(piles, count - 1, amount - next * pile.worth, edit dead_ends)
         is some(taken) {
+      proof later_piles_are_ignored(piles, taken, next, count - 1)
       return taken + [next]
     }
 
