@@ -28,6 +28,30 @@ pub type Sale {
   claim @is_call or @from_safe.total() == 0
   // Of the combinations that work, the operator gives the one with the most of the largest pieces.
   claim @is_call or is_best_change(@change, @before.plus(@purchase.paid))
+  // After a call, the customer gets the usual pieces, and the safe has sent just what's due.
+  claim if @is_call { @change.is_usual() }
+  claim every kind: Denomination {
+    if @is_call {
+      @from_safe.count(kind) == due_from_safe(
+        kind,
+        @before.count(kind) + @purchase.paid.count(kind),
+        @change.count(kind),
+      )
+    }
+  }
+  // The till is never stopped for nothing.
+  claim if @is_call {
+    any kind: Denomination { @from_safe.count(kind) > 0 }
+  }
+
+// A roll, or five notes, of whatever the sale is short of, and of anything up to R$ 5 that has run
+// out. If that wouldn't cover the sale, it's just enough to.
+spec fn due_from_safe(kind: Denomination, held: Int, needed: Int) -> Int {
+  is_small = kind is not (:note_10 | :note_20 | :note_50 | :note_100 | :note_200)
+  if held >= needed and (held > 0 or not is_small) { return 0 }
+  batch = if kind is :coin_5 | :coin_10 | :coin_25 | :coin_50 | :coin_100 { 20 } else { 5 }
+  if held + batch >= needed { batch } else { needed - held }
+}
 
 fn serve(before: Cash, purchase: Purchase) -> Sale {
   claim result.before == before and result.purchase == purchase
@@ -55,6 +79,10 @@ fn serve(before: Cash, purchase: Purchase) -> Sale {
 fn top_up(drawer: Cash, needed: Cash) -> Cash {
   claim every kind: Denomination {
     drawer.count(kind) + result.count(kind) >= needed.count(kind)
+  }
+
+  claim every kind: Denomination {
+    result.count(kind) == due_from_safe(kind, drawer.count(kind), needed.count(kind))
   }
 
   var sent = Cash {}

@@ -30,6 +30,11 @@ test "a call brings a roll or a bundle of what's short or has run out" {
   expect sale.change == Cash.of([:note_5, :note_2, :coin_5])
 }
 
+test "the safe sends more than a bundle if the sale needs it" {
+  sale = serve(Cash {}, buy(500, 5, [Denomination.note_100; 13]))
+  expect sale.from_safe.count(:note_200) == 6 and sale.after.count(:note_200) == 0
+}
+
 test "the till balances at closing" (week: Int, day: Day, preset: Preset, amount: Amount) {
   replay = Replay(preset.mix(amount).cash(), customers.purchases(week, day))
   taken_in = replay.sales.sum(sale => sale.purchase.price + sale.from_safe.total())
