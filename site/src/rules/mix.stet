@@ -1,7 +1,9 @@
 // A mix is one way to divide the float among notes and rolls of coins.
 import json { Json }
 import ./money { Cash, Denomination }
-import ./search { Pile }
+import ./search { Pile, is_nearer }
+
+part proofs/mix
 
 // The float, in whole reais. The tray has room for any amount in this range.
 pub type Amount = Int where 1 <= it <= 2_000, "Enter whole reais, from 1 to 2000."
@@ -45,6 +47,19 @@ pub fn Mix.cash(self) -> Cash {
   cash
 }
 
+// The mix is of this amount, and has just what's liked in the locked compartments.
+pub spec fn Mix.meets(self, amount: Int, liked: Tray, locked: [Denomination]) -> Bool {
+  @amount == amount and every kind in locked { @packs_of(kind) == liked[Int(kind)] }
+}
+
+// At the smallest denomination where the two mixes differ, this one is nearer to what's liked.
+pub spec fn Mix.is_closer(self, other: Mix, liked: Tray) -> Bool {
+  any at in 0..12 {
+    is_nearer(@packs[at], other.packs[at], liked[at])
+      and every smaller in 0..at { @packs[smaller] == other.packs[smaller] }
+  }
+}
+
 // Finds a mix of this amount that's close to `liked`, and has just that in the locked compartments.
 // The small money stays as near as it can, so it's the large notes that take up the difference.
 fn fit(amount: Amount, liked: Tray, locked: [Denomination]) -> Mix? {
@@ -52,9 +67,28 @@ fn fit(amount: Amount, liked: Tray, locked: [Denomination]) -> Mix? {
     mix.amount == amount and every kind in locked { mix.packs_of(kind) == liked[Int(kind)] }
   }
 
+  // It refuses only if no mix would do, and otherwise finds the closest that does.
+  claim every other: Mix {
+    if other.meets(amount, liked, locked) {
+      result is some(mix) and not other.is_closer(mix, liked)
+    }
+  }
+
+  // With nothing locked, every amount can be divided.
+  claim if locked.is_empty() { result is not none } by {
+    prove plainest(amount).meets(amount, liked, locked)
+  }
+
   var kept: Tray = [0; 12]
   for at, kind in Denomination.all {
     if locked.has(kind) { kept[at] = liked[at] }
+  }
+
+  prove is_locked_part(kept, liked, locked)
+  prove every other: Mix {
+    if other.meets(amount, liked, locked) { has_room_for(kept) and total_of(kept) <= amount * 100 }
+  } by {
+    holds_locked_part(other, kept, liked, locked)
   }
 
   if not has_room_for(kept) { return none }
@@ -67,6 +101,14 @@ fn fit(amount: Amount, liked: Tray, locked: [Denomination]) -> Mix? {
     liked: liked[Int(kind)],
   })
 
+  prove are_free_piles(piles, liked, locked)
+  prove every other: Mix {
+    if other.meets(amount, liked, locked) { search.can_reach(piles, 12, free) }
+  } by {
+    mix_is_a_choice(other, piles, kept, liked, locked)
+    search.every_choice_is_reached(piles, choice_of(other, locked), 12)
+  }
+
   taken = try search.pick(piles, free)
   var packs = kept
   for at in 0..12 { packs[at] += taken[11 - at] }
@@ -76,7 +118,24 @@ fn fit(amount: Amount, liked: Tray, locked: [Denomination]) -> Mix? {
   prove every at in 0..12 { piles[11 - at].worth == Denomination.all[at].pack_worth() }
   prove every at in 0..12 { kept[at] + piles[11 - at].size <= Denomination.all[at].room }
   prove every at in 0..12 { packs[at] <= Denomination.all[at].room }
-  Mix { amount, packs }
+  mix = Mix { amount, packs }
+
+  prove every at in 0..12 { mix.packs[at] == kept[at] + taken[11 - at] }
+  prove every at in 0..12 { taken[at] <= piles[at].size }
+  prove search.is_nearest(piles, taken, 12)
+  prove search.worth_of(piles, taken, 12) == mix.amount * 100 - total_of(kept)
+  prove every other: Mix {
+    if other.meets(amount, liked, locked) { not other.is_closer(mix, liked) }
+  } by {
+    prove total_of(mix.packs) == mix.amount * 100
+    prove has_room_for(mix.packs)
+    prove other.meets(mix.amount, liked, locked)
+    prove is_locked_part(kept, liked, locked)
+    prove are_free_piles(piles, liked, locked)
+    nearest_is_closest(mix, other, piles, taken, kept, liked, locked)
+  }
+
+  mix
 }
 
 // Divides an amount so that each compartment gets about its percentage. They go from 5c to R$ 50.
@@ -97,6 +156,15 @@ pub fn Mix.with_amount(self, amount: Amount, locked: [Denomination]) -> Mix? {
     mix.amount == amount and every kind in locked { mix.packs_of(kind) == @packs_of(kind) }
   }
 
+  // It refuses only if no mix would do, and otherwise disturbs the small money as little as it can.
+  claim every other: Mix {
+    if other.meets(amount, @packs, locked) {
+      result is some(mix) and not other.is_closer(mix, @packs)
+    }
+  }
+
+  claim if locked.is_empty() { result is not none }
+
   fit(amount, @packs, locked)
 }
 
@@ -106,8 +174,20 @@ pub fn Mix.with_packs(self, kind: Denomination, packs: Packs, locked: [Denominat
     mix.packs_of(kind) == packs and @is_kept_by(mix, kind, locked)
   }
 
+  claim every other: Mix {
+    if other.packs_of(kind) == packs and @is_kept_by(other, kind, locked) {
+      result is some(mix) and not other.is_closer(mix, @packs)
+    }
+  }
+
   var liked = @packs
   liked[Int(kind)] = packs
+  prove every other: Mix {
+    if other.packs_of(kind) == packs and @is_kept_by(other, kind, locked) {
+      other.meets(@amount, liked, locked + [kind])
+    }
+  }
+
   fit(@amount, liked, locked + [kind])
 }
 
