@@ -28,12 +28,21 @@ pub type Mix { pub readonly amount: Amount, packs: Tray }
 
 pub Mix is Json
 
-pub fn Mix.packs_of(self, kind: Denomination) -> Packs { @packs[Int(kind)] }
+pub fn Mix.packs_of(self, kind: Denomination) -> Packs {
+  claim result <= kind.room
+
+  @packs[Int(kind)]
+}
 
 pub fn Mix.worth_of(self, kind: Denomination) -> Int { @packs_of(kind) * kind.pack_worth() }
 
 // The most that a compartment could open with, if all the others were empty.
 pub fn Mix.most_of(self, kind: Denomination) -> Int {
+  // It's where a slider ends, so it mustn't cut off a stop that works.
+  claim every other: Mix {
+    if other.amount == @amount { other.packs_of(kind) <= result }
+  }
+
   min(kind.room, @amount * 100 / kind.pack_worth())
 }
 
@@ -118,6 +127,12 @@ fn fit(amount: Amount, liked: Tray, locked: [Denomination]) -> Mix? {
   prove every at in 0..12 { piles[11 - at].worth == Denomination.all[at].pack_worth() }
   prove every at in 0..12 { kept[at] + piles[11 - at].size <= Denomination.all[at].room }
   prove every at in 0..12 { packs[at] <= Denomination.all[at].room }
+
+  // A locked compartment's pile is empty, so it has just what was kept.
+  prove every at in 0..12 {
+    if locked.has(Denomination.all[at]) { packs[at] == liked[at] }
+  }
+
   mix = Mix { amount, packs }
 
   prove every at in 0..12 { mix.packs[at] == kept[at] + taken[11 - at] }
@@ -198,21 +213,69 @@ pub spec fn Mix.is_kept_by(self, other: Mix, moved: Denomination, locked: [Denom
     and every kind in locked { kind == moved or other.packs_of(kind) == @packs_of(kind) }
 }
 
+// The stop is on the side of `from` that the slider was moved to.
+pub spec fn is_toward(stop: Int, from: Int, to: Int) -> Bool {
+  if to > from { stop > from } else if to < from { stop < from } else { stop == from }
+}
+
 // Moves a compartment's slider, which is at `from`, to the stop nearest `to` where the float adds
 // up. It only tries stops in that direction, so an arrow key steps over one that won't do.
 pub fn Mix.slide(self, kind: Denomination, from: Packs, to: Packs, locked: [Denomination]) -> Mix? {
   claim if result is some(mix) { @is_kept_by(mix, kind, locked) }
 
-  var stops = List<Packs>()
-  for stop in 0..=kind.room {
-    if stop == to or (stop - from) * (to - from) > 0 { stops.push(stop) }
+  // A slider never moves the wrong way.
+  claim if result is some(mix) { is_toward(mix.packs_of(kind), from, to) }
+
+  // It refuses only if no stop that way would do, and otherwise ends on the nearest that does.
+  claim every other: Mix {
+    if @is_kept_by(other, kind, locked) and is_toward(other.packs_of(kind), from, to) {
+      result is some(mix) and not is_nearer(other.packs_of(kind), mix.packs_of(kind), to)
+    }
   }
 
-  for stop in stops.sorted_by(stop => (stop - to).abs()) {
+  // Of the mixes with that stop, it takes the one that disturbs the small money least.
+  claim every other: Mix {
+    if result is some(mix)
+        and @is_kept_by(other, kind, locked)
+        and other.packs_of(kind) == mix.packs_of(kind) {
+      not other.is_closer(mix, @packs)
+    }
+  }
+
+  stops = stops_toward(from, to, kind.room)
+  for at, stop in stops {
+    invariant every other: Mix {
+      if @is_kept_by(other, kind, locked) { not stops[..at].has(other.packs_of(kind)) }
+    }
+
     if @with_packs(kind, stop, locked) is some(mix) { return mix }
   }
 
   none
+}
+
+// The stops that a slider may end on, nearest first.
+fn stops_toward(from: Packs, to: Packs, last: Packs) -> List<Packs> {
+  claim every stop in result { is_toward(stop, from, to) }
+  claim every stop in 0..last + 1 {
+    if is_toward(stop, from, to) { result.has(stop) }
+  }
+
+  claim every later in 0..result.size {
+    every earlier in 0..later { not is_nearer(result[later], result[earlier], to) }
+  }
+
+  var stops = List<Packs>()
+  for stop in 0..last + 1 {
+    invariant every listed in stops { is_toward(listed, from, to) }
+    invariant every passed in 0..stop {
+      if is_toward(passed, from, to) { stops.has(passed) }
+    }
+
+    if stop == to or (stop - from) * (to - from) > 0 { stops.push(stop) }
+  }
+
+  stops.sorted_by(stop => ((stop - to).abs(), stop))
 }
 
 // Moves this much money from one compartment to another. Returns none unless it's in whole packs,

@@ -36,6 +36,12 @@ test "a slider steps over a stop where the float can't add up" {
   expect start.slide(:note_10, 5, 4, locked)?.packs_of(:note_10) == 3
 }
 
+test "of two stops that are as near, a slider takes the lower" {
+  locked = all_but([:note_10, :note_20])
+  expect start.slide(:note_10, 5, 8, locked)?.packs_of(:note_10) == 7
+  expect start.slide(:note_10, 5, 2, locked)?.packs_of(:note_10) == 1
+}
+
 test "a slider stops where the unlocked money runs out" {
   expect start.slide(:note_10, 5, 30, all_but([:note_10, :note_20]))?.packs_of(:note_10) == 11
   expect start.slide(:note_10, 5, 30, all_but([:note_10])) is none
