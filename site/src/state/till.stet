@@ -31,15 +31,20 @@ pub live locked = @setup.value.locked
 pub live can_undo = @history.can_undo()
 
 pub fn slide(kind: Denomination, from: Packs, to: Packs) {
+  if try_slide(kind, from, to) { return }
+
+  // A quick drag can jump back past where it began, which is then the nearest stop that works.
+  if @mix.packs_of(kind) != from { _ = try_slide(kind, from, from) }
+  @refusal = "The unlocked compartments can't make up the difference."
+}
+
+fn try_slide(kind: Denomination, from: Packs, to: Packs) -> Bool {
   begun: Mix? = if @slide_start?.kind == kind { @slide_start?.mix } else { none }
   start = begun else @mix
-  slid = start.slide(kind, from, to, @locked) else {
-    @refusal = "The unlocked compartments can't make up the difference."
-    return
-  }
-
+  slid = start.slide(kind, from, to, @locked) else return false
   adjust(slid, is_new_step: begun is none)
   @slide_start = SlideStart { kind, mix: start }
+  true
 }
 
 pub fn set_amount(amount: Amount) {

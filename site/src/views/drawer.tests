@@ -78,6 +78,23 @@ test "a slider that's dragged between two stops stays on one, and the arrow keys
   expect worths(tab)[3..5] == [0, 100]
 }
 
+test "a drag that jumps back past its start, to where no stop works, ends where it began" {
+  tab = open_tab("/")
+  tab.store(:local, "till", `{"mix":{"amount":200,"packs":[0,0,0,0,0,0,0,10,0,2,0,0]}}`)
+  lock(tab, ["5c", "10c", "25c", "50c", "R$ 1", "R$ 2", "R$ 5", "R$ 50"])
+
+  // The tens can turn into twenties, but there's nothing to make more of them from.
+  well = tab.bounding_box("R$ 10 notes")
+  tab.point_at("R$ 10 notes", 20.0, well.height * 0.5)
+  tab.pointer_down()
+  tab.point_at("R$ 10 notes", 20.0, well.height - 1.0)
+  expect worths(tab)[2..4] == [0, 100]
+  tab.point_at("R$ 10 notes", 20.0, 1.0)
+  tab.pointer_up()
+  expect worths(tab)[2..4] == [100, 0] and tab.value("R$ 10 notes") == "10"
+  expect tab.is_visible("The unlocked compartments can't make up the difference.")
+}
+
 test "a new amount keeps the small money" {
   tab = open_tab("/")
   set_amount(tab, "500")
