@@ -61,11 +61,11 @@ pub spec fn Mix.meets(self, amount: Int, liked: Tray, locked: [Denomination]) ->
   @amount == amount and every kind in locked { @packs_of(kind) == liked[Int(kind)] }
 }
 
-// At the smallest denomination where the two mixes differ, this one is nearer to what's liked.
-pub spec fn Mix.is_closer(self, other: Mix, liked: Tray) -> Bool {
+// At the smallest denomination where the two trays differ, `one` is nearer to what's liked.
+pub spec fn is_closer(one: Tray, other: Tray, liked: Tray) -> Bool {
   any at in 0..12 {
-    is_nearer(@packs[at], other.packs[at], liked[at])
-      and every smaller in 0..at { @packs[smaller] == other.packs[smaller] }
+    is_nearer(one[at], other[at], liked[at])
+      and every smaller in 0..at { one[smaller] == other[smaller] }
   }
 }
 
@@ -79,7 +79,7 @@ fn fit(amount: Amount, liked: Tray, locked: [Denomination]) -> Mix? {
   // It refuses only if no mix would do, and otherwise finds the closest that does.
   claim every other: Mix {
     if other.meets(amount, liked, locked) {
-      result is some(mix) and not other.is_closer(mix, liked)
+      result is some(mix) and not is_closer(other.packs, mix.packs, liked)
     }
   }
 
@@ -93,6 +93,7 @@ fn fit(amount: Amount, liked: Tray, locked: [Denomination]) -> Mix? {
     if locked.has(kind) { kept[at] = liked[at] }
   }
 
+  // If any mix would do, neither of the next two lines refuses.
   prove is_locked_part(kept, liked, locked)
   prove every other: Mix {
     if other.meets(amount, liked, locked) { has_room_for(kept) and total_of(kept) <= amount * 100 }
@@ -110,6 +111,7 @@ fn fit(amount: Amount, liked: Tray, locked: [Denomination]) -> Mix? {
     liked: liked[Int(kind)],
   })
 
+  // Nor does the search, since that mix is one of its choices.
   prove are_free_piles(piles, liked, locked)
   prove every other: Mix {
     if other.meets(amount, liked, locked) { search.can_reach(piles, 12, free) }
@@ -122,35 +124,16 @@ fn fit(amount: Amount, liked: Tray, locked: [Denomination]) -> Mix? {
   var packs = kept
   for at in 0..12 { packs[at] += taken[11 - at] }
 
-  // These steps match each compartment to its pile, which gives the total and the room.
+  // Each compartment has what was kept and what its pile gave, which settles the rest.
   prove every at in 0..12 { packs[at] == kept[at] + taken[11 - at] }
-  prove every at in 0..12 { piles[11 - at].worth == Denomination.all[at].pack_worth() }
-  prove every at in 0..12 { kept[at] + piles[11 - at].size <= Denomination.all[at].room }
-  prove every at in 0..12 { packs[at] <= Denomination.all[at].room }
-
-  // A locked compartment's pile is empty, so it has just what was kept.
-  prove every at in 0..12 {
-    if locked.has(Denomination.all[at]) { packs[at] == liked[at] }
-  }
-
-  mix = Mix { amount, packs }
-
-  prove every at in 0..12 { mix.packs[at] == kept[at] + taken[11 - at] }
-  prove every at in 0..12 { taken[at] <= piles[at].size }
-  prove search.is_nearest(piles, taken, 12)
-  prove search.worth_of(piles, taken, 12) == mix.amount * 100 - total_of(kept)
+  proof choice_is_a_mix(packs, piles, taken, kept, liked, locked)
   prove every other: Mix {
-    if other.meets(amount, liked, locked) { not other.is_closer(mix, liked) }
+    if other.meets(amount, liked, locked) { not is_closer(other.packs, packs, liked) }
   } by {
-    prove total_of(mix.packs) == mix.amount * 100
-    prove has_room_for(mix.packs)
-    prove other.meets(mix.amount, liked, locked)
-    prove is_locked_part(kept, liked, locked)
-    prove are_free_piles(piles, liked, locked)
-    nearest_is_closest(mix, other, piles, taken, kept, liked, locked)
+    nearest_is_closest(packs, other, piles, taken, kept, liked, locked)
   }
 
-  mix
+  Mix { amount, packs }
 }
 
 // Divides an amount so that each compartment gets about its percentage. They go from 5c to R$ 50.
@@ -174,7 +157,7 @@ pub fn Mix.with_amount(self, amount: Amount, locked: [Denomination]) -> Mix? {
   // It refuses only if no mix would do, and otherwise disturbs the small money as little as it can.
   claim every other: Mix {
     if other.meets(amount, @packs, locked) {
-      result is some(mix) and not other.is_closer(mix, @packs)
+      result is some(mix) and not is_closer(other.packs, mix.packs, @packs)
     }
   }
 
@@ -191,18 +174,12 @@ pub fn Mix.with_packs(self, kind: Denomination, packs: Packs, locked: [Denominat
 
   claim every other: Mix {
     if other.packs_of(kind) == packs and @is_kept_by(other, kind, locked) {
-      result is some(mix) and not other.is_closer(mix, @packs)
+      result is some(mix) and not is_closer(other.packs, mix.packs, @packs)
     }
   }
 
   var liked = @packs
   liked[Int(kind)] = packs
-  prove every other: Mix {
-    if other.packs_of(kind) == packs and @is_kept_by(other, kind, locked) {
-      other.meets(@amount, liked, locked + [kind])
-    }
-  }
-
   fit(@amount, liked, locked + [kind])
 }
 
@@ -238,16 +215,12 @@ pub fn Mix.slide(self, kind: Denomination, from: Packs, to: Packs, locked: [Deno
     if result is some(mix)
         and @is_kept_by(other, kind, locked)
         and other.packs_of(kind) == mix.packs_of(kind) {
-      not other.is_closer(mix, @packs)
+      not is_closer(other.packs, mix.packs, @packs)
     }
   }
 
   stops = stops_toward(from, to, kind.room)
-  for at, stop in stops {
-    invariant every other: Mix {
-      if @is_kept_by(other, kind, locked) { not stops[..at].has(other.packs_of(kind)) }
-    }
-
+  for stop in stops {
     if @with_packs(kind, stop, locked) is some(mix) { return mix }
   }
 
@@ -267,11 +240,6 @@ fn stops_toward(from: Packs, to: Packs, last: Packs) -> List<Packs> {
 
   var stops = List<Packs>()
   for stop in 0..last + 1 {
-    invariant every listed in stops { is_toward(listed, from, to) }
-    invariant every passed in 0..stop {
-      if is_toward(passed, from, to) { stops.has(passed) }
-    }
-
     if stop == to or (stop - from) * (to - from) > 0 { stops.push(stop) }
   }
 

@@ -98,45 +98,7 @@ pub fn usual_pieces(amount: Size, largest: Denomination = :note_200) -> Cash {
     left %= kind.centavos
   }
 
-  prove if largest == :note_200 { cash.is_usual() } by { nothing_to_trade_up(cash) }
   cash
-}
-
-// What the `count` smallest denominations are worth.
-spec fn Cash.total_below(self, count: Int) -> Int {
-  require 0 <= count <= 12
-  claim result >= 0
-
-  if count == 0 { return 0 }
-  @total_below(count - 1) + @counts[count - 1] * Denomination.all[count - 1].centavos
-}
-
-// A heap is the usual one if its smaller pieces never add up to a larger piece.
-proof fn nothing_to_trade_up(cash: Cash) {
-  require every at in 0..12 { cash.total_below(at) < Denomination.all[at].centavos }
-  claim cash.is_usual()
-
-  prove every other: Cash {
-    if other.total() == cash.total() { not has_larger_pieces(other, cash) }
-  } by {
-    prove other.total_below(12) == cash.total_below(12)
-    prove every at in 0..12 {
-      if every larger in at + 1..12 { other.counts[larger] == cash.counts[larger] } {
-        other.counts[at] <= cash.counts[at]
-      }
-    } by {
-      cannot_have_more(cash, other, 12, at)
-    }
-  }
-}
-
-proof fn cannot_have_more(cash: Cash, other: Cash, count: Int, at: Int) {
-  require 0 <= at < count <= 12, other.total_below(count) == cash.total_below(count)
-  require cash.total_below(at) < Denomination.all[at].centavos
-  require every larger in at + 1..count { other.counts[larger] == cash.counts[larger] }
-  claim other.counts[at] <= cash.counts[at]
-
-  if at < count - 1 { cannot_have_more(cash, other, count - 1, at) }
 }
 
 // Writes an amount as Brazilians do, such as "R$ 1.234,50".

@@ -72,7 +72,6 @@ pub proof fn no_choice_is_nearer(piles: [Pile], taken: [Size], other: [Size], co
 
   if at == count - 1 {
     every_choice_is_reached(piles, other, at)
-    prove can_reach(piles, at, worth_of(piles, taken, count) - other[at] * piles[at].worth)
   } else {
     no_choice_is_nearer(piles, taken, other, count - 1, at)
   }
@@ -135,8 +134,6 @@ fn pick_from_first(
   // The numbers between `below` and `above` have been tried, and they spread out from the aim.
   var below: Int = aim, above: Int = aim + 1
   while below >= 0 or above <= most {
-    invariant -1 <= below < above <= most + 1 and are_dead_ends(piles, dead_ends)
-    invariant below <= aim < above
     invariant every tried in below + 1..above {
       not can_reach(piles, count - 1, amount - tried * pile.worth)
     }

@@ -1,4 +1,4 @@
-// Shows that every mix that keeps the locks is one of the choices that `fit` searches through.
+// Shows that the mixes that keep the locks are just the choices that `fit` searches through.
 part of mix
 
 // Fifties, twos and perhaps a roll of 5c, which shows that every amount has a mix.
@@ -53,8 +53,25 @@ proof fn mix_is_a_choice(mix: Mix, piles: [Pile], kept: Tray, liked: Tray, locke
   holds_locked_part(mix, kept, liked, locked)
 }
 
+proof fn choice_is_a_mix(
+  packs: Tray,
+  piles: [Pile],
+  taken: [Size],
+  kept: Tray,
+  liked: Tray,
+  locked: [Denomination],
+) {
+  require is_locked_part(kept, liked, locked), are_free_piles(piles, liked, locked)
+  require taken.size == 12, has_room_for(kept)
+  require every at in 0..12 { packs[at] == kept[at] + taken[11 - at] }
+  require every at in 0..12 { taken[at] <= piles[at].size }
+  claim total_of(packs) == total_of(kept) + search.worth_of(piles, taken, 12)
+  claim has_room_for(packs)
+  claim every kind in locked { packs[Int(kind)] == liked[Int(kind)] }
+}
+
 proof fn nearest_is_closest(
-  mix: Mix,
+  packs: Tray,
   other: Mix,
   piles: [Pile],
   taken: [Size],
@@ -64,21 +81,18 @@ proof fn nearest_is_closest(
 ) {
   require is_locked_part(kept, liked, locked), are_free_piles(piles, liked, locked)
   require taken.size == 12, search.is_nearest(piles, taken, 12)
-  require every at in 0..12 { mix.packs[at] == kept[at] + taken[11 - at] }
+  require every at in 0..12 { packs[at] == kept[at] + taken[11 - at] }
   require every at in 0..12 { taken[at] <= piles[at].size }
-  require other.meets(mix.amount, liked, locked)
-  require search.worth_of(piles, taken, 12) == mix.amount * 100 - total_of(kept)
-  claim not other.is_closer(mix, liked)
+  require other.meets(other.amount, liked, locked)
+  require search.worth_of(piles, taken, 12) == other.amount * 100 - total_of(kept)
+  claim not is_closer(other.packs, packs, liked)
 
-  holds_locked_part(other, kept, liked, locked)
   mix_is_a_choice(other, piles, kept, liked, locked)
   prove every at in 0..12 {
-    if every smaller in 0..at { other.packs[smaller] == mix.packs[smaller] } {
-      not is_nearer(other.packs[at], mix.packs[at], liked[at])
+    if every smaller in 0..at { other.packs[smaller] == packs[smaller] } {
+      not is_nearer(other.packs[at], packs[at], liked[at])
     }
   } by {
-    prove every later in 12 - at..12 { other.packs[11 - later] == mix.packs[11 - later] }
-    prove every later in 12 - at..12 { choice_of(other, locked)[later] == taken[later] }
     search.no_choice_is_nearer(piles, taken, choice_of(other, locked), 12, 11 - at)
   }
 }
