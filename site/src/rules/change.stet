@@ -18,6 +18,8 @@ pub spec fn is_best_change(change: Cash, drawer: Cash) -> Bool {
 
 // Of the combinations that work, this returns the one with the most of the largest pieces.
 pub fn make_change(drawer: Cash, owed: Size) -> Cash? {
+  claim never panics except ["deep recursion"]
+  claim terminates
   claim if result is some(change) { change.total() == owed and drawer.holds(change) }
   claim (result is none) == not can_pay(drawer, owed)
   claim if result is some(change) { is_best_change(change, drawer) }

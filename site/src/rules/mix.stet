@@ -150,6 +150,8 @@ pub fn Mix.by_shares(amount: Amount, percents: [Int; 10]) -> Mix {
 
 // Returns none if the unlocked compartments can't make up the new amount.
 pub fn Mix.with_amount(self, amount: Amount, locked: [Denomination]) -> Mix? {
+  claim never panics except ["deep recursion"]
+  claim terminates
   claim if result is some(mix) {
     mix.amount == amount and every kind in locked { mix.packs_of(kind) == @packs_of(kind) }
   }
@@ -198,6 +200,8 @@ pub spec fn is_toward(stop: Int, from: Int, to: Int) -> Bool {
 // Moves a compartment's slider, which is at `from`, to the stop nearest `to` where the float adds
 // up. It only tries stops in that direction, so an arrow key steps over one that won't do.
 pub fn Mix.slide(self, kind: Denomination, from: Packs, to: Packs, locked: [Denomination]) -> Mix? {
+  claim never panics except ["deep recursion"]
+  claim terminates
   claim if result is some(mix) { @is_kept_by(mix, kind, locked) }
 
   // A slider never moves the wrong way.

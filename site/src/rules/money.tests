@@ -10,6 +10,10 @@ test "the rolls are worth 1, 2, 5, 10 and 20 reais" {
   expect coins.map(kind => kind.pack_worth()) == [100, 200, 500, 1_000, 2_000]
 }
 
+test "a compartment takes 12 rolls or 60 notes, and the two largest notes have none" {
+  expect Denomination.all.map(kind => kind.room) == [12, 12, 12, 12, 12, 60, 60, 60, 60, 60, 0, 0]
+}
+
 test "the usual pieces are the largest that fit" {
   expect usual_pieces(0) == Cash {}
   expect usual_pieces(10_000, largest: :note_50) == Cash.of([:note_50, :note_50])

@@ -134,6 +134,7 @@ fn pick_from_first(
   // The numbers between `below` and `above` have been tried, and they spread out from the aim.
   var below: Int = aim, above: Int = aim + 1
   while below >= 0 or above <= most {
+    decreases below + 1 + most + 1 - above
     invariant every tried in below + 1..above {
       not can_reach(piles, count - 1, amount - tried * pile.worth)
     }

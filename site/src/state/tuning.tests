@@ -28,6 +28,12 @@ test "it says so when it finds nothing" {
   expect tab.is_visible("None of the swaps that were tried did better.")
 }
 
+test "it says so when only the fistfuls fell" {
+  before = Score { daily_calls: [1, 0], fistfuls: 9 }
+  expect outcome(before, Score { daily_calls: [0, 1], fistfuls: 4 })
+    == "The calls are the same, but fistfuls of change fell from 9 to 4."
+}
+
 test "it gives way to whatever is done meanwhile" {
   tab = open_tab("/")
   tab.click("Find a better mix")

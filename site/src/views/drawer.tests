@@ -1,5 +1,7 @@
+import random
 import test_tabs { BrowserTab, css, open_tab }
 import ../helpers { from_the_bank, set_amount, worths }
+import ../rules/mix { Preset }
 
 with test_tabs
 
@@ -165,6 +167,51 @@ test "Undo takes back a whole slide at a time, and a preset pressed twice is one
   tab.click("Undo")
   expect worths(tab) == [16, 15, 40, 40, 0, 2, 2, 5, 60, 20]
   tab.click("Undo")
+  expect worths(tab) == from_the_bank and tab.is_disabled("Undo")
+}
+
+// `place` is the compartment's position in `worths`. With only four, moves often meet a lock.
+table Slider | piece: Str | label: Str    | place: Int {
+  twos       | "R$ 2"     | "R$ 2 notes"  | 0
+  twenties   | "R$ 20"    | "R$ 20 notes" | 3
+  fifties    | "R$ 50"    | "R$ 50 notes" | 4
+  quarters   | "25c"      | "25c rolls"   | 7
+}
+
+test "random moves keep the total and the locks, and can all be undone" {
+  set_time_limit(120s)
+  moves = 20
+  var rng = random.new(each(1..=4)), locked = Set<Slider>()
+  tab = open_tab("/")
+  for _ in 0..moves {
+    before = worths(tab)
+    slider = Slider.all[rng.below(Slider.all.size)]
+    match rng.below(10) {
+      0 => {
+        tab.click(Preset.all[rng.below(Preset.all.size)].label)
+        locked.clear()
+      }
+      1..=2 => set_amount(tab, "{rng.between(1, 2_000)}")
+      3..=4 => {
+        lock(tab, [slider.piece])
+        if locked.has(slider) { locked.swap_remove(slider) } else { locked.add(slider) }
+      }
+      else => if not tab.is_disabled(slider.label) {
+        most = tab.attribute(slider.label, "max")?.to_int() else panic("a slider has an end")
+        tab.type(slider.label, "{rng.between(0, most)}")
+        expect worths(tab).sum() == before.sum()
+      }
+    }
+
+    after = worths(tab)
+    expect tab.value("Float in reais") == "{after.sum()}"
+    for held in locked { expect after[held.place] == before[held.place] }
+  }
+
+  for _ in 0..moves {
+    if not tab.is_disabled("Undo") { tab.click("Undo") }
+  }
+
   expect worths(tab) == from_the_bank and tab.is_disabled("Undo")
 }
 

@@ -1,5 +1,8 @@
+import json
 import test_tabs { BrowserTab, css, open_tab }
 import ../helpers { from_the_bank, set_amount, show_day, text, worths }
+import ../rules/mix { Preset }
+import ../rules/shelf { Shelf }
 
 with test_tabs
 
@@ -101,6 +104,21 @@ test "a mix that an earlier version saved twice is still there, and the two shar
   tab.store(:local, "mixes", `{"mixes":[{"name":"b",` + bag + `},{"name":"a",` + bag + `}]}`)
   tab.reload()
   expect ranking(tab) == ["1, b, R$ 200, 3, 19, 24", "1, a, R$ 200, 3, 19, 24"]
+}
+
+test "a long ranking goes on to a second page, and so do its places" {
+  set_time_limit(120s)
+  var shelf = Shelf()
+  for amount in 1..=26 { shelf.add("Float {amount}", Preset.even.mix(amount * 10)) }
+  tab = open_tab("/")
+  tab.store(:local, "mixes", json.encode(shelf))
+  first_page = ranking(tab)
+  tab.click("Next page")
+  expect first_page.size == 25 and ranking(tab).size == 1 and ranking(tab)[0].starts_with("26, ")
+  listed = first_page + ranking(tab)
+  for kept in shelf.mixes {
+    expect listed.count(row => row.contains(", {kept.name}, ")) == 1
+  }
 }
 
 test "the examples stay deleted" {
