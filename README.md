@@ -18,30 +18,52 @@ It's written in Stet, and runs in the browser with no server. Stet's pages are e
 
 ## The rules
 
-These are proved, in site/src/rules, for every call that returns.
+These are proved, in site/src/rules.
 
 | Rule | Claimed on |
 |-|-|
-| The float always totals the set amount, in whole notes and rolls. A stored mix is checked as it's read. | `Mix`, `Mix.cash` |
-| A slide or a search keeps the amount, and leaves the other locked compartments alone. | `Mix.slide`, `Tuner.step` |
+| The float always totals the set amount, in whole notes and rolls. | `Mix`, `Mix.cash` |
+| A slide or a search keeps the amount. They and a new amount leave the other locked compartments alone. | `Mix.slide`, `Mix.with_amount`, `Tuner.step` |
+| A new amount is refused only when no mix could keep the locks, and so never when nothing is locked. | `Mix.with_amount` |
+| A slider ends on the nearest stop that works, in the direction that it was moved. It's refused only when no stop that way works. | `Mix.slide` |
+| After a slide or a new amount, the 5c rolls are as near as they can be to what they were, then the 10c, and so on up. | `Mix.slide`, `Mix.with_amount` |
 | Change is exact, and uses only what the drawer holds. No piece appears or vanishes, and nothing comes from the safe without a call. | `Sale` |
 | A call is recorded when no combination in the drawer would work, and only then. What the customer has just handed over counts as in the drawer. | `Sale`, `make_change` |
+| The operator gives the combination with the most of the largest pieces, and at a call the safe sends just what's described below. | `Sale` |
 | Each day opens with the mix, every customer is served in turn, and each meets the drawer that the last one left. | `Replay`, `replay_week` |
-| The ranking has every saved mix once, scored on the same purchases, with fewer calls first. Counting the calls into a score is only tested. | `rank` |
+| A score has the calls in each day's replay of its mix, and the week's fistfuls. | `Score.of` |
+| The ranking has every saved mix once, scored on the same purchases. Fewer calls come first, then fewer fistfuls, then the one that was saved first. | `rank` |
+| A mix's place is one more than the number that beat it, so two share a place just when they tie. | `place_of`, `places_are_fair` |
+| The search's score is always that of its mix. It only moves to a better mix, and is only done when none of its swaps helps. | `Tuner`, `Tuner.step`, `Tuner.is_done` |
+| Saving adds a mix unless it's there already, and changes no other. Deleting removes just the one that's named. No two share a name. | `Shelf`, `Shelf.add`, `Shelf.remove` |
 
-Everything else is only tested: that the sliders move when they can and where they stop, which combination the operator picks, what the safe sends, the made-up customers, ties and place numbers, that the search finds something better, Undo, storage, and all that the page draws.
+**Where the proofs stop.** A slide, a new amount and making change are proved to end without a panic, given enough stack and memory. The other rules hold for every call that returns. No proof covers site/src/state or site/src/views, so it's only tested that the page gives these functions the right mix, locks and week, and draws what they return.
+
+**Checked at run time.** What's stored in the browser is checked as it's read, and is set aside if a mix doesn't add up or fit the tray, or if two saved mixes share a name.
+
+**Only tested:**
+
+- The made-up customers. A checksum in rules/customers.tests pins every purchase of the 52 weeks.
+- The values of the notes and coins, the sizes of the rolls and compartments, and the presets.
+- Which swaps the search tries, that it comes to an end, and that it gives way to you.
+- The name that a saved mix gets, "Put it back", dragging, Undo and storage.
+- The chart's levels, the times of its bells, playback, and all else that the page draws.
+
+rules/plain_till.tests is a slow, plain till that shares no code with the real one. The tests compare it with the replay sale by sale, with the scores that the page tests expect, and with the drawer that the page shows after each customer of four days. If you change a rule of the till, change it there too, and take the page tests' new figures from it.
 
 ## What the brief left open
 
 - The float is whole reais, from R$ 1 to R$ 2.000. A roll has 20 coins. A compartment opens with at most 12 rolls or 60 notes, and R$ 100 and R$ 200 notes only come from customers.
+- Of two stops that are as near, a slider takes the lower. A drag that's refused goes back to where it began.
 - Prices are in steps of 5 centavos, since the 1-centavo coin is no longer made.
 - There are 52 made-up weeks, which never change. The till opens with the same mix each morning. Mixes are ranked over a week, since one day is largely luck, and the table can also be sorted by the day that's shown.
 - Of the combinations that work, the operator gives the one with the most of the largest pieces.
-- At a call, the safe sends a roll, or five notes, of whatever the sale is short of, and of anything up to R$ 5 that has run out. So a poor float is rescued by its first call, and a larger float can now and then do worse on one day.
+- At a call, the customer gets the largest pieces that there are. The safe sends a roll, or five notes, of whichever of those the drawer is short of, or just enough if that's too few, and of anything up to R$ 5 that has run out. So a poor float is rescued by its first call, and a larger float can now and then do worse on one day.
 - Mixes of different amounts share the ranking, which shows each one's float. Loading a mix or a preset clears the locks.
+- The same mix isn't saved twice. "Put it back" saves a deleted mix anew, or says what it's called if it has been saved again meanwhile. Twins that an earlier version saved stay until you delete one.
 
 ## The code
 
-site/src/rules has the types and plain functions, site/src/state the vars, and site/src/views the markup and its styles. Making change and rebalancing the float are the same search, in rules/search.stet.
+site/src/rules has the types and plain functions, site/src/state the vars, and site/src/views the markup and its styles. Making change and rebalancing the float are the same search, in rules/search.stet, and rules/proofs has the lemmas that tie it to a mix.
 
 The page uses Stet's look, data table, tabs, toasts, tooltips, icons and undo. It leaves out the dialog, since a deletion can be put back and needs no question, and shortcuts, since the controls already take the keyboard. Stet has no part for charts here, so the chart is SVG.
