@@ -23,7 +23,7 @@ These are proved, in site/src/rules.
 | Rule | Claimed on |
 |-|-|
 | The float always totals the set amount, in whole notes and rolls. | `Mix`, `Mix.cash` |
-| A slide or a search keeps the amount. They and a new amount leave the other locked compartments alone. | `Mix.slide`, `Mix.with_amount`, `Tuner.step` |
+| A slide or a search keeps the amount, and leaves the other locked compartments alone. A new amount keeps the locks too. | `Mix.slide`, `Mix.with_amount`, `Tuner.step` |
 | A new amount is refused only when no mix could keep the locks, and so never when nothing is locked. | `Mix.with_amount` |
 | A slider ends on the nearest stop that works, in the direction that it was moved. It's refused only when no stop that way works. | `Mix.slide` |
 | After a slide or a new amount, the 5c rolls are as near as they can be to what they were, then the 10c, and so on up. | `Mix.slide`, `Mix.with_amount` |
@@ -58,7 +58,7 @@ rules/plain_till.tests is a slow, plain till that shares no code with the real o
 - Prices are in steps of 5 centavos, since the 1-centavo coin is no longer made.
 - There are 52 made-up weeks, which never change. The till opens with the same mix each morning. Mixes are ranked over a week, since one day is largely luck, and the table can also be sorted by the day that's shown.
 - Of the combinations that work, the operator gives the one with the most of the largest pieces.
-- At a call, the customer gets the largest pieces that there are. The safe sends a roll, or five notes, of whichever of those the drawer is short of, or just enough if that's too few, and of anything up to R$ 5 that has run out. So a poor float is rescued by its first call, and a larger float can now and then do worse on one day.
+- At a call, the customer gets the usual change, largest pieces first, as if nothing were short. The safe sends a roll, or five notes, of whichever of those pieces the drawer is short of, or just enough if that's too few, and of anything up to R$ 5 that has run out. So a poor float is rescued by its first call, and a larger float can now and then do worse on one day.
 - Mixes of different amounts share the ranking, which shows each one's float. Loading a mix or a preset clears the locks.
 - The same mix isn't saved twice. "Put it back" saves a deleted mix anew, or says what it's called if it has been saved again meanwhile. Twins that an earlier version saved stay until you delete one.
 

@@ -56,3 +56,8 @@ test "a stored mix that doesn't add up isn't loaded" {
   expect json.try_decode<Mix>(json.encode(start)) == start
   expect json.try_decode<Mix>(json.encode(start).replace("300", "301")) is none
 }
+
+test "a stored mix that doesn't fit the tray isn't loaded" {
+  expect json.try_decode<Mix>(`{"amount":12,"packs":[12,0,0,0,0,0,0,0,0,0,0,0]}`) is not none
+  expect json.try_decode<Mix>(`{"amount":13,"packs":[13,0,0,0,0,0,0,0,0,0,0,0]}`) is none
+}

@@ -1,3 +1,4 @@
+import json
 import ./mix { Preset }
 
 test "names are trimmed, filled in and numbered" {
@@ -16,4 +17,12 @@ test "a mix that's already saved keeps its one name" {
   for name in ["First", "Second"] { shelf.add(name, Preset.bank.mix(200)) }
   expect shelf.mixes.size == 1 and shelf.name_of(Preset.bank.mix(200)) == "First"
   expect shelf.name_of(Preset.even.mix(200)) is none
+}
+
+test "a stored shelf with two mixes of one name isn't loaded" {
+  var shelf = Shelf()
+  shelf.add("First", Preset.bank.mix(200))
+  shelf.add("Second", Preset.even.mix(200))
+  expect json.try_decode<Shelf>(json.encode(shelf)) == shelf
+  expect json.try_decode<Shelf>(json.encode(shelf).replace("Second", "First")) is none
 }
