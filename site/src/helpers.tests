@@ -20,6 +20,10 @@ pub fn set_amount(tab: BrowserTab, reais: Str) {
   tab.press("enter")
 }
 
+pub fn lock(tab: BrowserTab, labels: [Str]) {
+  for label in labels { tab.click("Lock {label}") }
+}
+
 pub fn show_day(tab: BrowserTab, day: Day) {
   tab.click(css("[role=tab]:nth-child({Int(day) + 1})"))
 }

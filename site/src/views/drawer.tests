@@ -1,13 +1,9 @@
 import random
-import test_tabs { BrowserTab, css, open_tab }
-import ../helpers { from_the_bank, set_amount, worths }
+import test_tabs { css, open_tab }
+import ../helpers { from_the_bank, lock, set_amount, worths }
 import ../rules/mix { Preset }
 
 with test_tabs
-
-fn lock(tab: BrowserTab, labels: [Str]) {
-  for label in labels { tab.click("Lock {label}") }
-}
 
 test "the drawer opens with R$ 200 from the bank" {
   tab = open_tab("/")
