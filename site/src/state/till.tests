@@ -1,5 +1,6 @@
-import test_tabs { open_tab }
-import ../helpers { from_the_bank, worths }
+import random { Rng }
+import test_tabs { BrowserTab, css, open_tab }
+import ../helpers { from_the_bank, lock, worths }
 
 with test_tabs
 
@@ -19,4 +20,61 @@ test "a slide whose first move changes nothing can still be undone" {
   tab.type("50c rolls", "5")
   tab.click("Undo")
   expect worths(tab) == even
+}
+
+// The reais in each compartment, and the names of those that are locked.
+data ShownDrawer { worths: List<Int>, locked: List<Text> }
+
+fn shown(tab: BrowserTab) -> ShownDrawer {
+  ShownDrawer { worths: worths(tab), locked: tab.texts(css(".locked .piece")) }
+}
+
+// Moves a slider a few times, each to its first stop or to one beside that.
+fn wiggle(tab: BrowserTab, slider: Str, edit rng: Rng) {
+  if tab.is_disabled(slider) { return }
+  first = tab.value(slider).to_int() else panic("a slider is at a stop")
+  last = tab.attribute(slider, "max")?.to_int() else panic("a slider has an end")
+  for _ in 0..rng.between(1, 3) {
+    stop = "{rng.between(max(first - 1, 0), min(first + 1, last))}"
+    if stop == tab.value(slider) { tab.fire_event(slider, "input") } else { tab.type(slider, stop) }
+  }
+}
+
+test "Undo goes back through the drawer that each control left, and each press changes it" {
+  set_time_limit(120s)
+  var rng = random.new(each(1..=6)), last_used = ""
+  tab = open_tab("/")
+  var trail: List<ShownDrawer> = [shown(tab)]
+  controls = ["50c rolls", "R$ 2 notes", "R$ 50 notes", "preset", "amount", "lock", "Undo"]
+  for _ in 0..16 {
+    // Moves of one slider that come in a row are one step, and `wiggle` makes those.
+    others = controls.filter(control => control != last_used)
+    control = others[rng.below(others.size)]
+    match control {
+      "preset" => tab.click(Preset.all[rng.below(Preset.all.size)].label)
+      "amount" => helpers.set_amount(tab, ["40", "200", "300"][rng.below(3)])
+      "lock" => lock(tab, [["50c", "R$ 50"][rng.below(2)]])
+      "Undo" => if trail.size > 1 {
+        tab.click("Undo")
+        _ = trail.pop()
+        expect shown(tab) == trail.last()
+        last_used = control
+      }
+      else => wiggle(tab, control, edit rng)
+    }
+
+    if shown(tab) != trail.last() {
+      trail.push(shown(tab))
+      last_used = control
+    }
+
+    expect tab.is_disabled("Undo") == (trail.size == 1)
+  }
+
+  for earlier in reverse trail[..trail.size - 1] {
+    tab.click("Undo")
+    expect shown(tab) == earlier
+  }
+
+  expect tab.is_disabled("Undo")
 }
