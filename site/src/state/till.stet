@@ -42,7 +42,9 @@ fn try_slide(kind: Denomination, from: Packs, to: Packs) -> Bool {
   begun: Mix? = if @slide_start?.kind == kind { @slide_start?.mix } else { none }
   start = begun else @mix
   slid = start.slide(kind, from, to, @locked) else return false
-  adjust(slid, is_new_step: begun is none)
+
+  // A slide has one step in the history for just as long as it's away from its start.
+  if slid == start and @mix != start { undo() } else { adjust(slid, is_new_step: @mix == start) }
   @slide_start = SlideStart { kind, mix: start }
   true
 }
