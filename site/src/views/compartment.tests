@@ -30,3 +30,38 @@ test "the arrow keys work after someone has tried to drag a locked slider" {
   for key in ["down", "down", "up"] { tab.press_in(tens, key) }
   expect tab.value(tens) == "8"
 }
+
+type Press = released_outside | while_locked | right_button | interrupted_touch | never_released
+
+fn make_press(tab: BrowserTab, press: Press) {
+  match press {
+    :released_outside => {
+      tab.hover(tens)
+      tab.pointer_down()
+      tab.point_at(tens, 200.0, tab.bounding_box(tens).height / 2.0)
+      tab.pointer_up()
+    }
+    :while_locked => tug_while_locked(tab)
+    :right_button => tab.right_click(tens)
+    :interrupted_touch => {
+      tab.finger_down(tens, 20.0, tab.bounding_box(tens).height / 2.0)
+      tab.cancel_touch()
+    }
+    :never_released => tab.fire_event(tens, "pointerdown")
+  }
+}
+
+test "however a press ended, an arrow key goes to the next stop that works in its direction" {
+  set_time_limit(120s)
+  tab = open_with_gaps()
+  for key in ["down", "down"] { tab.press_in(tens, key) }
+  make_press(tab, Press.all[each(0..Press.all.size)])
+  var stop = tab.value(tens).to_int() else panic("a slider is at a stop")
+  for (key, step) in [("down", -2), ("up", 2), ("left", -2), ("right", 2)] {
+    for _ in 0..5 {
+      tab.press_in(tens, key)
+      stop = (stop + step).clamp(0, 10)
+      expect tab.value(tens) == "{stop}"
+    }
+  }
+}
