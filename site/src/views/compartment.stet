@@ -4,6 +4,10 @@ import ../rules/money { Denomination, reais_text }
 import ../state/till
 import ./piece { Piece }
 
+const sliding_keys: List<Text> = [
+  "ArrowUp", "ArrowDown", "ArrowLeft", "ArrowRight", "PageUp", "PageDown", "Home", "End",
+]
+
 // One compartment of the tray. Its stack is drawn under a real slider, which takes the pointer and
 // keys.
 pub view Compartment(kind: Denomination) {
@@ -14,7 +18,7 @@ pub view Compartment(kind: Denomination) {
   live packs_text = @packs.with_noun(@unit, "{@unit}s")
 
   // A drag counts from where it began, or a slider held between two stops would jump back and
-  // forth.
+  // forth. The slider doesn't hear every release, so a key that moves it ends the drag too.
   var grabbed_at: Packs? = none
 
   <div class="compartment money-{kind.name}" class.rolls={kind.is_coin()} class.locked={@is_locked}>
@@ -32,6 +36,7 @@ pub view Compartment(kind: Denomination) {
         on.pointerdown={@grabbed_at = @packs}
         on.pointerup={@grabbed_at = none}
         on.pointercancel={@grabbed_at = none}
+        on.keydown={if sliding_keys.has(event.key) { @grabbed_at = none }}
         on.input={till.slide(kind, @grabbed_at else @packs, value)}
       />
     </div>
