@@ -78,3 +78,11 @@ test "Undo goes back through the drawer that each control left, and each press c
 
   expect tab.is_disabled("Undo")
 }
+
+test "a refusal goes when another tab clears the locks that it blames" {
+  tab = open_tab("/")
+  lock(tab, ["R$ 50"])
+  helpers.set_amount(tab, "40")
+  open_tab("/").click("Even split")
+  expect not tab.is_visible("R$ 40 can't be made with those compartments locked.")
+}
