@@ -86,3 +86,19 @@ test "a refusal goes when another tab clears the locks that it blames" {
   open_tab("/").click("Even split")
   expect not tab.is_visible("R$ 40 can't be made with those compartments locked.")
 }
+
+test "a refusal lasts only until the drawer changes, in this tab or another" {
+  set_time_limit(120s)
+  tab = open_tab("/")
+  changing = if each(true, false) { tab } else { open_tab("/") }
+  lock(changing, ["R$ 50"])
+  helpers.set_amount(tab, "40")
+  expect tab.is_visible(css(".refusal"))
+  match each("slide", "amount", "Lock R$ 50", "Even split", "Undo") {
+    "slide" => changing.type("50c rolls", "2")
+    "amount" => helpers.set_amount(changing, "300")
+    button => changing.click(button)
+  }
+
+  expect not tab.is_visible(css(".refusal"))
+}
