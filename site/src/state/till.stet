@@ -76,9 +76,10 @@ pub fn undo() {
   if @history.undo(edit earlier) { change_to(earlier, is_new_step: false) }
 }
 
-// Undo mustn't erase what another tab has done.
+// Undo mustn't erase what another tab has done, and a refusal was about the drawer that's gone.
 fn forget_history() {
   @slide_start = none
+  @refusal = ""
   @history.clear()
 }
 
