@@ -121,6 +121,12 @@ test "an amount that isn't whole reais in range changes nothing" {
   expect tab.value("Float in reais") == "200"
 }
 
+test "an amount that's too large is told the limit" {
+  tab = open_tab("/")
+  set_amount(tab, "2500")
+  expect tab.screen().contains("Enter whole reais, from 1 to 2000.")
+}
+
 test "an amount that's less than what's locked is refused" {
   tab = open_tab("/")
   tab.click("Lock R$ 50")
