@@ -127,6 +127,22 @@ test "an amount that's too large is told the limit" {
   expect tab.screen().contains("Enter whole reais, from 1 to 2000.")
 }
 
+test "a whole number either becomes the float, or is told the range" {
+  tab = open_tab("/")
+  (reais, is_allowed) = each(
+    (-1, false),
+    (0, false),
+    (1, true),
+    (2_000, true),
+    (2_001, false),
+    (Int.max_value(), false),
+  )
+  set_amount(tab, "{reais}")
+  expect tab.is_visible("Enter whole reais, from 1 to 2000.") == not is_allowed
+  expect worths(tab).sum() == if is_allowed { reais } else { 200 }
+  expect tab.value("Float in reais") == "{worths(tab).sum()}"
+}
+
 test "an amount that's less than what's locked is refused" {
   tab = open_tab("/")
   tab.click("Lock R$ 50")
