@@ -6,7 +6,7 @@ import ./search { Pile, is_nearer }
 part proofs/mix
 
 // The float, in whole reais. The tray has room for any amount in this range.
-pub type Amount = Int where 1 <= it <= 2_000, "Enter whole reais, from 1 to 2000."
+pub type Amount = Int where 1 <= it <= 2_000
 
 pub type Packs = Int where 0 <= it <= 60
 

@@ -49,7 +49,12 @@ fn try_slide(kind: Denomination, from: Packs, to: Packs) -> Bool {
   true
 }
 
-pub fn set_amount(amount: Amount) {
+pub fn set_amount(reais: Int) {
+  amount = Amount.of(reais) else {
+    @refusal = "Enter whole reais, from 1 to 2000."
+    return
+  }
+
   resized = @mix.with_amount(amount, @locked) else {
     @refusal = "R$ {amount} can't be made with those compartments locked."
     return
