@@ -24,6 +24,11 @@ pub fn lock(tab: BrowserTab, labels: [Str]) {
   for label in labels { tab.click("Lock {label}") }
 }
 
+pub fn save(tab: BrowserTab, name: Str) {
+  tab.type("Name for this mix", name)
+  tab.press("enter")
+}
+
 pub fn show_day(tab: BrowserTab, day: Day) {
   tab.click(css("[role=tab]:nth-child({Int(day) + 1})"))
 }

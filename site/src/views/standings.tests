@@ -1,6 +1,6 @@
 import json
 import test_tabs { BrowserTab, css, open_tab }
-import ../helpers { from_the_bank, set_amount, show_day, text, worths }
+import ../helpers { from_the_bank, save, set_amount, show_day, text, worths }
 import ../rules/mix { Preset }
 import ../rules/shelf { Shelf }
 
@@ -15,11 +15,6 @@ fn ranking(tab: BrowserTab) -> List<Text> {
   }
 
   lines
-}
-
-fn save(tab: BrowserTab, name: Str) {
-  tab.type("Name for this mix", name)
-  tab.press("enter")
 }
 
 test "a saved mix takes the rank that it was promised, and keeps it after a reload" {
