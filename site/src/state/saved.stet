@@ -7,7 +7,10 @@ import ../rules/shelf { Shelf }
 import ./shop
 import ./till
 
-live shelf = storage.slot("mixes", first_shelf())
+// The shelf is in the area that outlasts a crash. Until it's first changed, it has the mixes that
+// an earlier version kept in the usual one.
+live earlier_shelf = storage.slot("mixes", first_shelf())
+live shelf = storage.slot("mixes", @earlier_shelf.value, area: :unsent)
 
 pub live standings = rank(@shelf.value.mixes, shop.purchases)
 

@@ -1,7 +1,9 @@
-import test_tabs { open_tab }
-import ../helpers { save }
+import test_tabs { BrowserTab, css, open_blank_tab, open_tab }
+import ../helpers { save, set_amount }
 
 with test_tabs
+
+fn names(tab: BrowserTab) -> List<Text> { tab.texts(css(".wrap strong")).sorted() }
 
 // A test can't kill its browser, so this looks in the one area that Stet brings back afterward.
 test "a mix that has just been saved is kept where it outlasts a crash" {
@@ -9,4 +11,44 @@ test "a mix that has just been saved is kept where it outlasts a crash" {
   tab.click("Coins first")
   save(tab, "Jingle")
   expect (tab.stored(:unsent, "mixes") else "").contains("Jingle")
+}
+
+test "an earlier version's mixes are kept, and stay deleted once they're deleted" {
+  tab = open_blank_tab()
+  tab.store(
+    :local,
+    "mixes",
+    `{"mixes":[{"name":"Old","mix":{"amount":50,"packs":[0,0,0,0,0,0,0,0,0,1,0,0]}}]}`,
+  )
+  tab.visit("/")
+  save(tab, "New")
+  tab.reload()
+  expect names(tab) == ["New", "Old"]
+  for name in ["New", "Old"] { tab.click("Delete {name}") }
+  tab.reload()
+  expect names(tab).is_empty()
+}
+
+test "two tabs that save and delete in turn keep each other's mixes" {
+  (one, other) = (open_tab("/"), open_tab("/"))
+  set_amount(one, "300")
+  save(one, "One")
+  other.click("Delete The bank's bag")
+  set_amount(other, "400")
+  save(other, "Other")
+  one.click("Delete A bit of everything")
+  expect names(one) == ["One", "Other"] and names(other) == ["One", "Other"]
+}
+
+test "mixes that are saved while the browser is full are stored once it has room" {
+  tab = open_tab("/")
+  tab.set_storage_full(true)
+  set_amount(tab, "300")
+  save(tab, "One")
+  expect tab.screen().contains("couldn't be saved")
+  tab.set_storage_full(false)
+  set_amount(tab, "400")
+  save(tab, "Two")
+  tab.reload()
+  expect names(tab) == ["A bit of everything", "One", "The bank's bag", "Two"]
 }
