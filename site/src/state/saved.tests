@@ -52,3 +52,15 @@ test "mixes that are saved while the browser is full are stored once it has room
   tab.reload()
   expect names(tab) == ["A bit of everything", "One", "The bank's bag", "Two"]
 }
+
+const unread_mixes =
+  "The mixes that were kept in this browser couldn't be read, and have been set aside."
+
+test "the page says so when one mix that doesn't add up hides the rest" {
+  good = `{"name":"Good","mix":{"amount":50,"packs":[0,0,0,0,0,0,0,0,0,1,0,0]}}`
+  bad = `{"name":"Bad","mix":{"amount":51,"packs":[0,0,0,0,0,0,0,0,0,1,0,0]}}`
+  tab = open_tab("/")
+  tab.store(:unsent, "mixes", `{"mixes":[` + good + "," + bad + "]}")
+  tab.reload()
+  expect tab.is_visible(unread_mixes)
+}
