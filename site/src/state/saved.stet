@@ -14,6 +14,9 @@ live shelf = storage.slot("mixes", @earlier_shelf.value, area: :unsent)
 
 pub live standings = rank(@shelf.value.mixes, shop.purchases)
 
+pub live is_unreadable =
+  @shelf.is_unreadable or (@shelf.found is none and @earlier_shelf.is_unreadable)
+
 // A first visit has two mixes to beat.
 fn first_shelf() -> Shelf {
   var examples = Shelf()

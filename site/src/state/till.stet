@@ -28,6 +28,7 @@ pub var refusal = ""
 
 pub live mix = @setup.value.mix
 pub live locked = @setup.value.locked
+pub live is_unreadable = @setup.is_unreadable
 pub live can_undo = @history.can_undo()
 
 pub fn slide(kind: Denomination, from: Packs, to: Packs) {

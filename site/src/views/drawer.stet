@@ -20,10 +20,12 @@ pub view Drawer() {
     <TrayRow title="Notes" kinds={compartments.filter(kind => not kind.is_coin())}/>
     <TrayRow title="Rolls of 20 coins" kinds={compartments.filter(kind => kind.is_coin())}/>
     <p class="hint" class.refusal={not till.refusal.is_empty()} role="status">
-      if till.refusal.is_empty() {
-        "Drag a note or a coin. The others move to keep the total."
-      } else {
+      if not till.refusal.is_empty() {
         {till.refusal}
+      } else if till.is_unreadable {
+        <strong>"The drawer that was kept in this browser couldn't be read."</strong>
+      } else {
+        "Drag a note or a coin. The others move to keep the total."
       }
     </p>
     <Keys/>

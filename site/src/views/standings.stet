@@ -46,6 +46,11 @@ pub view Standings() {
       </hgroup>
       <SaveForm/>
     </header>
+    if saved.is_unreadable {
+      <p class="unreadable" role="alert">
+        "The mixes that were kept in this browser couldn't be read, and have been set aside."
+      </p>
+    }
     <data_table.Table
       table={@table}
       label="Ranking"
