@@ -12,6 +12,14 @@ test "names are trimmed, filled in and numbered" {
   expect shelf.mixes.map(saved => saved.name) == ["Payday", "My mix", "My mix 2", "Payday 3"]
 }
 
+test "a name that only looks like one that's taken, or looks blank, is treated as one" {
+  var shelf = Shelf()
+  typed = ["Dia 5", "Dia  5", "Sábado", "Sa\u{301}bado", "sábado", "Sabado", "\u{200b}"]
+  for at, name in typed { shelf.add(name, Preset.bank.mix(200 + at)) }
+  expect shelf.mixes.map(saved => saved.name)
+    == ["Dia 5", "Dia  5 2", "Sábado", "Sa\u{301}bado 2", "sábado", "Sabado", "My mix"]
+}
+
 test "a mix that's already saved keeps its one name" {
   var shelf = Shelf()
   for name in ["First", "Second"] { shelf.add(name, Preset.bank.mix(200)) }
