@@ -23,6 +23,13 @@ pub fn Shelf.name_of(self, mix: Mix) -> Text? {
   @mixes.first_where(saved => saved.mix == mix)?.name
 }
 
+// What a reader sees of a name. A page draws a run of spaces as one, and an accent the same however
+// it was typed.
+fn as_seen(name: Str) -> Text {
+  visible = unicode.split_where(name, unicode.is_default_ignorable).join("")
+  unicode.nfc(unicode.words(visible).join(" "))
+}
+
 // A name that's taken gets a number, so saving never replaces another mix.
 pub fn Shelf.add(edit self, wanted_name: Str, mix: Mix) {
   // The same mix isn't saved twice. This isn't a claim on Shelf, since an earlier version could
@@ -34,6 +41,17 @@ pub fn Shelf.add(edit self, wanted_name: Str, mix: Mix) {
   }
 
   claim @mixes[..old @mixes.size] == old @mixes
+
+  // The new name can be told from all the others. It's the one that was wanted, if that would do.
+  claim if not was_saved and @mixes.last() is some(added) {
+    every saved in old @mixes { as_seen(saved.name) != as_seen(added.name) }
+  }
+
+  spec wanted = unicode.trim(wanted_name)
+  spec is_free = every saved in old @mixes { as_seen(saved.name) != as_seen(wanted) }
+  claim if not was_saved and is_free and not as_seen(wanted).is_empty() {
+    @mixes.last()?.name == wanted
+  }
 
   if @name_of(mix) is not none { return }
 
