@@ -56,9 +56,9 @@ pub fn Shelf.add(edit self, wanted_name: Str, mix: Mix) {
   if @name_of(mix) is not none { return }
 
   trimmed = unicode.trim(wanted_name)
-  stem = if trimmed.is_empty() { "My mix" } else { trimmed }
+  stem = if as_seen(trimmed).is_empty() { "My mix" } else { trimmed }
   var name: Text = stem, number = 1
-  while @mixes.any(saved => saved.name == name) {
+  while @mixes.any(saved => as_seen(saved.name) == as_seen(name)) {
     number += 1
     name = "{stem} {number}"
   }
