@@ -1,5 +1,5 @@
 import test_tabs { BrowserTab, becomes_true, css, open_tab, wait }
-import ../helpers { from_the_bank, set_amount, text, worths }
+import ../helpers { from_the_bank, lock, set_amount, text, worths }
 
 with test_tabs
 
@@ -19,6 +19,15 @@ test "the search lowers the calls, keeps the total and the locks, and is one ste
   expect worths(tab).sum() == 200 and worths(tab)[2] == 40 and tab.is_disabled("R$ 10 notes")
   tab.click("Undo")
   expect worths(tab) == from_the_bank
+}
+
+test "the search is for the week that's shown" {
+  set_time_limit(120s)
+  tab = open_tab("/")
+  tab.click("Next week")
+  lock(tab, ["5c", "10c", "25c", "R$ 2", "R$ 5", "R$ 10"])
+  run_to_the_end(tab)
+  expect tab.has_text(css(".toast"), "fell from 13 to {tab.texts(css(".display output"))[1]}.")
 }
 
 test "it says so when it finds nothing" {

@@ -54,6 +54,19 @@ test "each call has a bell that goes to it, and another day starts at its own fi
   expect text(tab, ".clock") == "17:09"
 }
 
+test "another week keeps the day, and starts at that day's first call" {
+  tab = open_friday()
+  tab.type("Time of day", "420")
+  tab.click("Next week")
+  expect text(tab, ".verdict") == "The till stops 5 times, first at {text(tab, ".clock")}"
+}
+
+test "a lane is described as lasting all day or as starting empty" {
+  tab = open_tab("/")
+  expect tab.name_of(css(".lane.money-note_5 svg")) == "R$ 5 lasts all day"
+  expect tab.name_of(css(".lane.money-note_100 svg")) == "R$ 100 starts empty"
+}
+
 test "what has run out is marked, apart from the notes that no float has" {
   tab = open_friday()
   tab.type("Time of day", "495")

@@ -42,6 +42,13 @@ test "every mix is scored again for another day or week" {
   expect ranking(tab)[0].starts_with("2, The bank's bag")
 }
 
+test "the rank that's promised is for the week that's shown" {
+  tab = open_tab("/")
+  tab.click("Delete The bank's bag")
+  tab.click("Next week")
+  expect text(tab, ".outlook") == "With 13 calls and 21 fistfuls, it would rank #2."
+}
+
 test "the same mix isn't saved twice" {
   tab = open_tab("/")
   tab.click("Coins first")
@@ -59,6 +66,13 @@ test "loading a mix brings its amount too, and can be undone" {
   expect tab.is_disabled("Load The bank's bag")
   tab.click("Undo")
   expect worths(tab).sum() == 350
+}
+
+test "loading a mix clears the locks" {
+  tab = open_tab("/")
+  tab.click("Lock R$ 10")
+  tab.click("Load A bit of everything")
+  expect not tab.is_disabled("R$ 10 notes")
 }
 
 test "a deleted mix can be put back" {
