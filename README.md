@@ -9,6 +9,14 @@ It's written in Stet, and runs in the browser with no server. Stet's pages are e
     stet prove          # proves the claims
     stet release        # writes the site to site/dist
 
+## Questions for the owner
+
+1. **Should a call be an exchange?** The safe's money is added to the drawer, and nothing goes back, up to R$ 576 in a day for the bank's R$ 200 mix. That mix beats the bank's R$ 300 one in 7 of the 52 weeks. The safe could instead take large notes in return, or send only what the sale needs. Either would change the scores.
+2. **Should floats of different amounts share one ranking?** They do, so more money nearly always wins: the bank's R$ 2.000 mix has no call all year. The ranking could instead list only the mixes of the drawer's amount.
+3. **Should the operator give the fewest pieces?** The largest go first, which can mean 27 pieces where 9 would do. For the R$ 200 presets, 1 to 3% of the fistfuls could have been avoided. There's no limit on the pieces either, since the brief allows a call only when no combination works, so with **Even split** one customer in week 1 gets 172.
+4. **Should one unreadable mix hide the rest?** The whole shelf is set aside, and the page says so. Only damage, a hand edit or another version can cause that. The page could instead keep the mixes that it can read.
+5. **Is Undo enough?** Moves of one slider that come in a row are one step, even if they're separate drags. There's no Redo, and a deleted mix can be put back for only ten seconds.
+
 ## Using it
 
 - **Drag a note or a coin** in the drawer. The others move to keep the total, mostly the large notes. Lock a compartment to hold it, or type another float.
@@ -36,30 +44,34 @@ These are proved, in site/src/rules.
 | A mix's place is one more than the number that beat it, so two share a place just when they tie. | `place_of`, `places_are_fair` |
 | The search's score is always that of its mix. It only moves to a better mix, and is only done when none of its swaps helps. | `Tuner`, `Tuner.step`, `Tuner.is_done` |
 | Saving adds a mix unless it's there already, and changes no other. Deleting removes just the one that's named. No two share a name. | `Shelf`, `Shelf.add`, `Shelf.remove` |
+| A new mix gets the name that was typed, unless that looks blank or like one that's taken. Its name never looks like another's. | `Shelf.add` |
 
 **Where the proofs stop.** A slide, a new amount and making change are proved to end without a panic, given enough stack and memory. The other rules hold for every call that returns. No proof covers site/src/state or site/src/views, so it's only tested that the page gives these functions the right mix, locks and week, and draws what they return.
 
-**Checked at run time.** What's stored in the browser is checked as it's read, and is set aside if a mix doesn't add up or fit the tray, or if two saved mixes share a name.
+**Checked at run time.** What's stored in the browser is checked as it's read, and is set aside if a mix doesn't add up or fit the tray, or if two saved mixes share a name. The page then says so.
 
 **Only tested:**
 
 - The made-up customers. A checksum in rules/customers.tests pins every purchase of the 52 weeks.
 - The values of the notes and coins, the sizes of the rolls and compartments, and the presets.
 - Which swaps the search tries, that it comes to an end, and that it gives way to you.
-- The name that a saved mix gets, "Put it back", dragging, Undo and storage.
+- Which names look alike (`as_seen`), and the name that a mix gets in place of one that's blank or taken.
+- "Put it back", dragging, the keys, Undo and storage. That saved mixes outlast a killed browser was tried by hand, and the tests only check where they're kept.
 - The chart's levels, the times of its bells, playback, and all else that the page draws.
 
 rules/plain_till.tests is a slow, plain till that shares no code with the real one. The tests compare it with the replay sale by sale, with the scores that the page tests expect, and with the drawer that the page shows after each customer of four days. If you change a rule of the till, change it there too, and take the page tests' new figures from it.
 
 ## What the brief left open
 
-- The float is whole reais, from R$ 1 to R$ 2.000. A roll has 20 coins. A compartment opens with at most 12 rolls or 60 notes, and R$ 100 and R$ 200 notes only come from customers.
+- The float is whole reais, from R$ 1 to R$ 2.000. A roll has 20 coins. A compartment opens with at most 12 rolls or 60 notes, and no float has R$ 100 or R$ 200 notes. Those come from customers, and now and then the safe sends hundreds.
 - Of two stops that are as near, a slider takes the lower. A drag that's refused goes back to where it began.
 - Prices are in steps of 5 centavos, since the 1-centavo coin is no longer made.
 - There are 52 made-up weeks, which never change. The till opens with the same mix each morning. Mixes are ranked over a week, since one day is largely luck, and the table can also be sorted by the day that's shown.
 - Of the combinations that work, the operator gives the one with the most of the largest pieces.
 - At a call, the customer gets the usual change, largest pieces first, as if nothing were short. The safe sends a roll, or five notes, of whichever of those pieces the drawer is short of, or just enough if that's too few, and of anything up to R$ 5 that has run out. So a poor float is rescued by its first call, and a larger float can now and then do worse on one day.
 - Mixes of different amounts share the ranking, which shows each one's float. Loading a mix or a preset clears the locks.
+- A name that's taken gets a number. Extra spaces, invisible characters and how an accent was typed don't make a name different, but capitals do.
+- A browser that's killed keeps the saved mixes, but may lose the last minute's changes to the drawer.
 - The same mix isn't saved twice. "Put it back" saves a deleted mix anew, or says what it's called if it has been saved again meanwhile. Twins that an earlier version saved stay until you delete one.
 
 ## The code
