@@ -9,14 +9,6 @@ It's written in Stet, and runs in the browser with no server. Stet's pages are e
     stet prove          # proves the claims
     stet release        # writes the site to site/dist
 
-## Questions for the owner
-
-1. **Should a call be an exchange?** The safe's money is added to the drawer, and nothing goes back, up to R$ 576 in a day for the bank's R$ 200 mix. That mix beats the bank's R$ 300 one in 7 of the 52 weeks. The safe could instead take large notes in return, or send only what the sale needs. Either would change the scores.
-2. **Should floats of different amounts share one ranking?** They do, so more money nearly always wins: the bank's R$ 2.000 mix has no call all year. The ranking could instead list only the mixes of the drawer's amount.
-3. **Should the operator give the fewest pieces?** The largest go first, which can mean 27 pieces where 9 would do. For the R$ 200 presets, 1 to 3% of the fistfuls could have been avoided. There's no limit on the pieces either, since the brief allows a call only when no combination works, so with **Even split** one customer in week 1 gets 172.
-4. **Should one unreadable mix hide the rest?** The whole shelf is set aside, and the page says so. Only damage, a hand edit or another version can cause that. The page could instead keep the mixes that it can read.
-5. **Is Undo enough?** Moves of one slider that come in a row are one step, even if they're separate drags. There's no Redo, and a deleted mix can be put back for only ten seconds.
-
 ## Using it
 
 - **Drag a note or a coin** in the drawer. The others move to keep the total, mostly the large notes. Lock a compartment to hold it, or type another float.
@@ -25,6 +17,14 @@ It's written in Stet, and runs in the browser with no server. Stet's pages are e
 - **Find a better mix** swaps money between compartments until no swap helps. That needn't be the best mix of all, and it's fitted to one week, so try it on another.
 
 ## The rules
+
+The owner has settled these:
+
+- A call is a top-up from the safe, and nothing goes back.
+- Floats of different amounts share one ranking, which shows each one's float.
+- Of the combinations that work, the operator gives the one with the most of the largest pieces, even if another has fewer pieces.
+- A shelf of saved mixes that has a damaged one is set aside whole, and the page says so.
+- There's an Undo, and no Redo.
 
 These are proved, in site/src/rules.
 
@@ -67,9 +67,8 @@ rules/plain_till.tests is a slow, plain till that shares no code with the real o
 - Of two stops that are as near, a slider takes the lower. A drag that's refused goes back to where it began.
 - Prices are in steps of 5 centavos, since the 1-centavo coin is no longer made.
 - There are 52 made-up weeks, which never change. The till opens with the same mix each morning. Mixes are ranked over a week, since one day is largely luck, and the table can also be sorted by the day that's shown.
-- Of the combinations that work, the operator gives the one with the most of the largest pieces.
 - At a call, the customer gets the usual change, largest pieces first, as if nothing were short. The safe sends a roll, or five notes, of whichever of those pieces the drawer is short of, or just enough if that's too few, and of anything up to R$ 5 that has run out. So a poor float is rescued by its first call, and a larger float can now and then do worse on one day.
-- Mixes of different amounts share the ranking, which shows each one's float. Loading a mix or a preset clears the locks.
+- Loading a mix or a preset clears the locks.
 - A name that's taken gets a number. Extra spaces, invisible characters and how an accent was typed don't make a name different, but capitals do.
 - A browser that's killed keeps the saved mixes, but may lose the last minute's changes to the drawer.
 - The same mix isn't saved twice. "Put it back" saves a deleted mix anew, or says what it's called if it has been saved again meanwhile. Twins that an earlier version saved stay until you delete one.
