@@ -143,10 +143,41 @@ test "a whole number either becomes the float, or is told the range" {
   expect tab.value("Float in reais") == "{worths(tab).sum()}"
 }
 
+test "the float can be typed as the page writes it" {
+  set_time_limit(120s)
+  tab = open_tab("/")
+  set_amount(tab, each("1500", "1.500", "R$ 1.500", " R$1.500,00 "))
+  expect worths(tab) == [16, 15, 40, 40, 1_350, 2, 2, 5, 10, 20]
+  expect tab.value("R$ 50 notes") == "27" and tab.value("Float in reais") == "1500"
+}
+
+test "the float can have centavos if they're ,00, and a dot from a thousand up" {
+  tab = open_tab("/")
+  set_amount(tab, "300,00")
+  expect tab.value("R$ 50 notes") == "3"
+  set_amount(tab, "2.000")
+  expect tab.value("R$ 50 notes") == "37"
+  set_amount(tab, "1,00")
+  expect worths(tab) == [0, 0, 0, 0, 0, 1, 0, 0, 0, 0]
+}
+
+test "what isn't whole reais in Brazilian money is told the range, and isn't rounded" {
+  set_time_limit(120s)
+  tab = open_tab("/")
+  set_amount(
+    tab,
+    each("1,500", "12,50", "1.50", "300.00", "2.001", "0,00", "lots", "9".repeat(20), ""),
+  )
+  expect worths(tab) == from_the_bank and tab.is_disabled("Undo")
+  expect tab.texts(css(".refusal")) == ["Enter whole reais, from 1 to 2000."]
+  tab.press("tab")
+  expect tab.value("Float in reais") == "200" and not tab.screen().contains("isn't valid")
+}
+
 test "an amount that's less than what's locked is refused" {
   tab = open_tab("/")
   tab.click("Lock R$ 50")
-  set_amount(tab, "40")
+  set_amount(tab, each("40", "R$ 40,00"))
   expect tab.is_visible("R$ 40 can't be made with those compartments locked.")
   expect tab.value("Float in reais") == "200" and worths(tab) == from_the_bank
 }
