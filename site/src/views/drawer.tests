@@ -1,7 +1,8 @@
 import random
-import test_tabs { css, open_tab }
+import test_tabs { css, open_blank_tab, open_tab }
 import ../helpers { from_the_bank, lock, set_amount, worths }
 import ../rules/mix { Preset }
+import ../rules/plain_amount { draw_entry, plain_amount }
 
 with test_tabs
 
@@ -172,6 +173,28 @@ test "what isn't whole reais in Brazilian money is told the range, and isn't rou
   expect tab.texts(css(".refusal")) == ["Enter whole reais, from 1 to 2000."]
   tab.press("tab")
   expect tab.value("Float in reais") == "200" and not tab.screen().contains("isn't valid")
+}
+
+test "in any language, the float becomes just what was typed, or stays and is told the range" {
+  set_time_limit(120s)
+  (language, seed) = each(("en-US", 1), ("pt-BR", 2))
+  var rng = random.new(seed)
+  tab = open_blank_tab()
+  tab.set_language(language)
+  tab.visit("/")
+  for _ in 0..20 {
+    (before, typed) = (worths(tab), draw_entry(edit rng))
+    set_amount(tab, typed)
+    if plain_amount(typed) is some(reais) {
+      expect worths(tab).sum() == reais and not tab.is_visible(css(".refusal"))
+    } else {
+      expect worths(tab) == before
+      expect tab.texts(css(".refusal")) == ["Enter whole reais, from 1 to 2000."]
+    }
+
+    expect tab.value("Float in reais") == "{worths(tab).sum()}"
+    expect not tab.screen().contains("isn't valid")
+  }
 }
 
 test "an amount that's less than what's locked is refused" {
