@@ -11,7 +11,8 @@ It's written in Stet, and runs in the browser with no server. Stet's pages are e
 
 ## Using it
 
-- **Drag a note or a coin** in the drawer. The others move to keep the total, mostly the large notes. Lock a compartment to hold it, or type another float.
+- **Drag a note or a coin** in the drawer. The others move to keep the total, mostly the large notes. Lock a compartment to hold it.
+- **Type the float** as whole reais from 1 to 2000, such as "1500", "1.500" or "R$ 1.500,00". From a thousand up, a dot may come before the last three digits. "R$" may come first, with or without a space, and ",00" may come last. Spaces at either end don't count. Anything else leaves the drawer as it was, and is told "Enter whole reais, from 1 to 2000." Nothing is rounded.
 - **Read the day.** Each lane is one denomination's level, and each bell is a call for change. Drag across the chart, or press **Play the day**, to see what each customer hands over and gets back.
 - **Save a mix** to rank it. The fewest calls in the week wins, and ties go to the fewest fistfuls, which are change in more than ten pieces. Mixes are kept in your browser.
 - **Find a better mix** swaps money between compartments until no swap helps. That needn't be the best mix of all, and it's fitted to one week, so try it on another.
@@ -31,6 +32,7 @@ These are proved, in site/src/rules.
 | Rule | Claimed on |
 |-|-|
 | The float always totals the set amount, in whole notes and rolls. | `Mix`, `Mix.cash` |
+| A typed float is read as exactly the amount that it spells, in one of the ways above. Any other text is refused. | `read_amount` |
 | A slide or a search keeps the amount, and leaves the other locked compartments alone. A new amount keeps the locks too. | `Mix.slide`, `Mix.with_amount`, `Tuner.step` |
 | A new amount is refused only when no mix could keep the locks, and so never when nothing is locked. | `Mix.with_amount` |
 | A slider ends on the nearest stop that works, in the direction that it was moved. It's refused only when no stop that way works. | `Mix.slide` |
@@ -46,7 +48,7 @@ These are proved, in site/src/rules.
 | Saving adds a mix unless it's there already, and changes no other. Deleting removes just the one that's named. No two share a name. | `Shelf`, `Shelf.add`, `Shelf.remove` |
 | A new mix gets the name that was typed, unless that looks blank or like one that's taken. Its name never looks like another's. | `Shelf.add` |
 
-**Where the proofs stop.** A slide, a new amount and making change are proved to end without a panic, given enough stack and memory. The other rules hold for every call that returns. No proof covers site/src/state or site/src/views, so it's only tested that the page gives these functions the right mix, locks and week, and draws what they return.
+**Where the proofs stop.** A slide, a new amount and making change are proved to end without a panic, given enough stack and memory. The other rules hold for every call that returns. No proof covers site/src/state or site/src/views, so it's only tested that the page gives these functions the right text, mix, locks and week, and draws what they return.
 
 **Checked at run time.** What's stored in the browser is checked as it's read, and is set aside if a mix doesn't add up or fit the tray, or if two saved mixes share a name. The page then says so.
 
@@ -59,11 +61,12 @@ These are proved, in site/src/rules.
 - "Put it back", dragging, the keys, Undo and storage. That saved mixes outlast a killed browser was tried by hand, and the tests only check where they're kept.
 - The chart's levels, the times of its bells, playback, and all else that the page draws.
 
-rules/plain_till.tests is a slow, plain till that shares no code with the real one. The tests compare it with the replay sale by sale, with the scores that the page tests expect, and with the drawer that the page shows after each customer of four days. If you change a rule of the till, change it there too, and take the page tests' new figures from it.
+rules/plain_till.tests is a slow, plain till that shares no code with the real one. The tests compare it with the replay sale by sale, with the scores that the page tests expect, and with the drawer that the page shows after each customer of four days. If you change a rule of the till, change it there too, and take the page tests' new figures from it. rules/plain_amount.tests does the same job for the float's box.
 
 ## What the brief left open
 
 - The float is whole reais, from R$ 1 to R$ 2.000. A roll has 20 coins. A compartment opens with at most 12 rolls or 60 notes, and no float has R$ 100 or R$ 200 notes. Those come from customers, and now and then the safe sends hundreds.
+- A typed float may begin with zeros, and the space after "R$" may be a no-break one, as in text that's copied from another page.
 - Of two stops that are as near, a slider takes the lower. A drag that's refused goes back to where it began.
 - Prices are in steps of 5 centavos, since the 1-centavo coin is no longer made.
 - There are 52 made-up weeks, which never change. The till opens with the same mix each morning. Mixes are ranked over a week, since one day is largely luck, and the table can also be sorted by the day that's shown.

@@ -2,7 +2,8 @@
 import json { Json }
 import storage
 import extra/undo { History }
-import ../rules/mix { Amount, Mix, Packs, Preset }
+import ../rules/amount { read_amount }
+import ../rules/mix { Mix, Packs, Preset }
 import ../rules/money { Denomination }
 
 pub const usual_amount = 200
@@ -50,8 +51,8 @@ fn try_slide(kind: Denomination, from: Packs, to: Packs) -> Bool {
   true
 }
 
-pub fn set_amount(reais: Int) {
-  amount = Amount.of(reais) else {
+pub fn set_amount(typed: Str) {
+  amount = read_amount(typed) else {
     @refusal = "Enter whole reais, from 1 to 2000."
     return
   }

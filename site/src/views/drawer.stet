@@ -11,8 +11,8 @@ pub view Drawer() {
     <div class="display">
       <label>
         "Float in reais"
-        // As an Amount, the field would turn down a number that's out of range without saying why.
-        <input inputmode="numeric" value={Int(till.mix.amount)} on.change={till.set_amount(value)}/>
+        // The value is text, since Stet wouldn't read a number as Brazilian money.
+        <input inputmode="numeric" value="{till.mix.amount}" on.change={till.set_amount(value)}/>
       </label>
       <CallCounter label="{shop.day.short_label()} calls" calls={shop.today.call_count()}/>
       <CallCounter label="Week's calls" calls={shop.week.sum(day => day.call_count())}/>
