@@ -20,6 +20,36 @@ pub fn set_amount(tab: BrowserTab, reais: Str) {
   tab.press("enter")
 }
 
+pub fn week_calls(tab: BrowserTab) -> Text { tab.texts(css(".display output"))[1] }
+
+// How far a stop is below the top of its slider, in pixels.
+pub fn depth_of(tab: BrowserTab, slider: Str, stop: Int) -> F64 {
+  thumb = 36.8
+  last = tab.attribute(slider, "max")?.to_int() else panic("a slider has an end")
+  thumb / 2.0 + (tab.bounding_box(slider).height - thumb) * F64(last - stop) / F64(last)
+}
+
+pub fn point_at_stop(tab: BrowserTab, slider: Str, stop: Int) {
+  tab.point_at(slider, 20.0, depth_of(tab, slider, stop))
+}
+
+pub fn stop_of(tab: BrowserTab, slider: Str) -> Int {
+  tab.value(slider).to_int() else panic("a slider is at a stop")
+}
+
+// Presses the mouse's button on a slider's handle, and holds it.
+pub fn grab(tab: BrowserTab, slider: Str) {
+  point_at_stop(tab, slider, stop_of(tab, slider))
+  tab.pointer_down()
+}
+
+// One drag, from press to release, through each of these stops.
+pub fn drag(tab: BrowserTab, slider: Str, stops: [Int]) {
+  grab(tab, slider)
+  for stop in stops { point_at_stop(tab, slider, stop) }
+  tab.pointer_up()
+}
+
 pub fn lock(tab: BrowserTab, labels: [Str]) {
   for label in labels { tab.click("Lock {label}") }
 }

@@ -1,6 +1,6 @@
 import random { Rng }
 import test_tabs { BrowserTab, css, open_tab }
-import ../helpers { from_the_bank, lock, worths }
+import ../helpers { drag, from_the_bank, lock, week_calls, worths }
 
 with test_tabs
 
@@ -20,6 +20,58 @@ test "a slide whose first move changes nothing can still be undone" {
   tab.type("50c rolls", "5")
   tab.click("Undo")
   expect worths(tab) == even
+}
+
+const fifty_centavos = "50c rolls"
+const with_three_rolls: List<Int> = [16, 15, 40, 20, 50, 2, 2, 5, 30, 20]
+
+test "Undo takes back one drag at a time" {
+  set_time_limit(120s)
+  tab = open_tab("/")
+  drag(tab, fifty_centavos, [3])
+  expect worths(tab) == with_three_rolls and week_calls(tab) == "13"
+  drag(tab, fifty_centavos, [6])
+  expect worths(tab) == [16, 15, 40, 40, 0, 2, 2, 5, 60, 20] and week_calls(tab) == "11"
+  tab.click("Undo")
+  expect worths(tab) == with_three_rolls and week_calls(tab) == "13"
+  tab.click("Undo")
+  expect worths(tab) == from_the_bank and tab.is_disabled("Undo")
+}
+
+test "a drag that ends where it began is no step, but one back to an earlier stop is" {
+  set_time_limit(120s)
+  tab = open_tab("/")
+  drag(tab, fifty_centavos, [3])
+  drag(tab, fifty_centavos, [6, 3])
+  drag(tab, fifty_centavos, [1])
+  expect worths(tab) == from_the_bank
+  tab.click("Undo")
+  expect worths(tab) == with_three_rolls
+  tab.click("Undo")
+  expect worths(tab) == from_the_bank and tab.is_disabled("Undo")
+}
+
+test "key presses are one step, until the focus leaves their slider" {
+  set_time_limit(120s)
+  tab = open_tab("/")
+  drag(tab, fifty_centavos, [3])
+  for key in ["up", "up"] { tab.press(key) }
+  expect tab.value(fifty_centavos) == "5" and week_calls(tab) == "12"
+  for key in ["tab", "shift+tab", "up"] { tab.press(key) }
+  expect tab.value(fifty_centavos) == "6"
+  for rolls in ["5", "3", "1"] {
+    tab.click("Undo")
+    expect tab.value(fifty_centavos) == rolls
+  }
+
+  expect tab.is_disabled("Undo")
+}
+
+test "dragging back to the first stop in a later drag puts everything back" {
+  set_time_limit(120s)
+  tab = open_tab("/")
+  for rolls in [3, 4, 12, 2] { drag(tab, "5c rolls", [rolls]) }
+  expect worths(tab) == from_the_bank
 }
 
 // The reais in each compartment, and the names of those that are locked.
