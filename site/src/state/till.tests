@@ -1,6 +1,8 @@
 import random { Rng }
-import test_tabs { BrowserTab, css, open_tab }
-import ../helpers { drag, from_the_bank, lock, week_calls, worths }
+import test_tabs { BrowserTab, css, open_blank_tab, open_tab }
+import ../helpers {
+  depth_of, drag, from_the_bank, grab, lock, point_at_stop, stop_of, week_calls, worths,
+}
 
 with test_tabs
 
@@ -81,6 +83,16 @@ fn shown(tab: BrowserTab) -> ShownDrawer {
   ShownDrawer { worths: worths(tab), locked: tab.texts(css(".locked .piece")) }
 }
 
+// The last drawer in the trail is the one that's shown.
+fn expect_undo_through(tab: BrowserTab, trail: [ShownDrawer]) {
+  for earlier in reverse trail[..trail.size - 1] {
+    tab.click("Undo")
+    expect shown(tab) == earlier
+  }
+
+  expect tab.is_disabled("Undo")
+}
+
 // Moves a slider a few times, each to its first stop or to one beside that.
 fn wiggle(tab: BrowserTab, slider: Str, edit rng: Rng) {
   if tab.is_disabled(slider) { return }
@@ -99,7 +111,8 @@ test "Undo goes back through the drawer that each control left, and each press c
   var trail: List<ShownDrawer> = [shown(tab)]
   controls = ["50c rolls", "R$ 2 notes", "R$ 50 notes", "preset", "amount", "lock", "Undo"]
   for _ in 0..16 {
-    // Moves of one slider that come in a row are one step, and `wiggle` makes those.
+    // With no press or release between them, moves of one slider are one step. `wiggle` makes
+    // those.
     others = controls.filter(control => control != last_used)
     control = others[rng.below(others.size)]
     match control {
@@ -123,12 +136,66 @@ test "Undo goes back through the drawer that each control left, and each press c
     expect tab.is_disabled("Undo") == (trail.size == 1)
   }
 
-  for earlier in reverse trail[..trail.size - 1] {
-    tab.click("Undo")
-    expect shown(tab) == earlier
+  expect_undo_through(tab, trail)
+}
+
+// Stops that are near, so that a drag often ends where it or an earlier one began.
+fn stop_near(tab: BrowserTab, slider: Str, edit rng: Rng) -> Int {
+  (stop_of(tab, slider) + rng.between(-2, 2)).clamp(0, 10)
+}
+
+// Whatever key is pressed on the way, a drag lasts until it's released.
+fn drag_by_mouse(tab: BrowserTab, slider: Str, edit rng: Rng) {
+  point_at_stop(tab, slider, stop_near(tab, slider, edit rng))
+  tab.pointer_down()
+  point_at_stop(tab, slider, stop_near(tab, slider, edit rng))
+  if rng.below(2) == 0 { tab.press(["up", "tab"][rng.below(2)]) }
+  point_at_stop(tab, slider, stop_near(tab, slider, edit rng))
+  tab.pointer_up()
+}
+
+// Unlike the mouse, a finger leaves the focus where it was.
+fn drag_by_finger(tab: BrowserTab, slider: Str, edit rng: Rng) {
+  tab.finger_down(slider, 20.0, depth_of(tab, slider, stop_of(tab, slider)))
+  tab.finger_move(slider, 20.0, depth_of(tab, slider, (stop_of(tab, slider) + 3) % 10))
+  if rng.below(2) == 0 { tab.finger_up() } else { tab.cancel_touch() }
+}
+
+type Gesture = mouse | finger | key | leave | undo
+
+test "Undo goes back through the drawer that each drag and each run of keys left" {
+  set_time_limit(120s)
+  var rng = random.new(each(1..=4))
+  tab = open_blank_tab()
+  tab.add_touch_screen()
+  tab.visit("/")
+
+  // The first `settled` drawers are from steps that have ended.
+  var trail: List<ShownDrawer> = [shown(tab)], settled = 1, keyed_slider = ""
+  gestures: List<Gesture> = [:mouse, :mouse, :finger, :key, :key, :key, :key, :leave, :undo]
+  for _ in 0..20 {
+    gesture = gestures[rng.below(gestures.size)]
+    slider = if rng.below(4) == 0 { "5c rolls" } else { fifty_centavos }
+    if gesture != :key or slider != keyed_slider { settled = trail.size }
+    keyed_slider = if gesture == :key { slider } else { "" }
+    match gesture {
+      :mouse => drag_by_mouse(tab, slider, edit rng)
+      :finger => drag_by_finger(tab, slider, edit rng)
+      :key => tab.press_in(slider, ["up", "down"][rng.below(2)])
+      :leave => tab.focus("Float in reais")
+      :undo => if trail.size > 1 {
+        tab.click("Undo")
+        settled -= 1
+        expect shown(tab) == trail[settled - 1]
+      }
+    }
+
+    trail.truncate(settled)
+    if shown(tab) != trail.last() { trail.push(shown(tab)) }
+    expect tab.is_disabled("Undo") == (trail.size == 1)
   }
 
-  expect tab.is_disabled("Undo")
+  expect_undo_through(tab, trail)
 }
 
 test "a refusal goes when another tab clears the locks that it blames" {
