@@ -13,6 +13,7 @@ It's written in Stet, and runs in the browser with no server. Stet's pages are e
 
 - **Drag a note or a coin** in the drawer. The others move to keep the total, mostly the large notes. Lock a compartment to hold it.
 - **Type the float** as whole reais from 1 to 2000, such as "1500", "1.500" or "R$ 1.500,00". From a thousand up, a dot may come before the last three digits. "R$" may come first, with or without a space, and ",00" may come last. Spaces at either end don't count. Anything else leaves the drawer as it was, and is told "Enter whole reais, from 1 to 2000." Nothing is rounded.
+- **Undo** takes back one step at a time. Each drag, from press to release, is a step. Key presses on one slider are one step together, until the focus leaves it or a drag begins. A drag or a run of keys that leaves the drawer as it found it is no step.
 - **Read the day.** Each lane is one denomination's level, and each bell is a call for change. Drag across the chart, or press **Play the day**, to see what each customer hands over and gets back.
 - **Save a mix** to rank it. The fewest calls in the week wins, and ties go to the fewest fistfuls, which are change in more than ten pieces. Mixes are kept in your browser.
 - **Find a better mix** swaps money between compartments until no swap helps. That needn't be the best mix of all, and it's fitted to one week, so try it on another.
@@ -67,6 +68,8 @@ rules/plain_till.tests is a slow, plain till that shares no code with the real o
 
 - The float is whole reais, from R$ 1 to R$ 2.000. A roll has 20 coins. A compartment opens with at most 12 rolls or 60 notes, and no float has R$ 100 or R$ 200 notes. Those come from customers, and now and then the safe sends hundreds.
 - A typed float may begin with zeros, and the space after "R$" may be a no-break one, as in text that's copied from another page.
+- A slider's moves are worked out from the mix that it started with, until something else changes the drawer, as Undo does. So a later drag back to its first stop puts everything back.
+- A key that's pressed during a drag is part of that drag's step, but after one that moves the slider, the step also ends if the focus leaves. If something else changes the drawer during a drag, such as another tab, the rest of the drag is a new step.
 - Of two stops that are as near, a slider takes the lower. A drag that's refused goes back to where it began.
 - Prices are in steps of 5 centavos, since the 1-centavo coin is no longer made.
 - There are 52 made-up weeks, which never change. The till opens with the same mix each morning. Mixes are ranked over a week, since one day is largely luck, and the table can also be sorted by the day that's shown.

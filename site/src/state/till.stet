@@ -17,10 +17,19 @@ live setup = storage.slot(
   on.outside_change: forget_history(),
 )
 
-// Each move of one slider is worked out from the mix that it started with. So sliding back puts
-// everything back, and odd notes don't pile up on the way.
-data SlideStart { kind: Denomination, mix: Mix }
-var slide_start: SlideStart? = none
+// The mix from before some moves of one slider.
+data Start { kind: Denomination, mix: Mix }
+
+// Each move of one slider is worked out from the mix that it started with, even in a later drag. So
+// sliding back puts everything back, and odd notes don't pile up on the way.
+var slide_start: Start? = none
+
+// Where the drag or the run of keys that's under way began. It's one step to undo.
+var step_start: Start? = none
+
+// The stop at which each slider that's being dragged was grabbed. A drag counts from there, or a
+// slider held between two stops would jump back and forth.
+var grabbed_at = Map<Denomination, Packs>()
 
 var history = History<Setup>.new()
 
@@ -32,7 +41,25 @@ pub live locked = @setup.value.locked
 pub live is_unreadable = @setup.is_unreadable
 pub live can_undo = @history.can_undo()
 
-pub fn slide(kind: Denomination, from: Packs, to: Packs) {
+pub fn grab(kind: Denomination) {
+  release(kind)
+  @grabbed_at[kind] = @mix.packs_of(kind)
+}
+
+pub fn release(kind: Denomination) {
+  forget_grab(kind)
+  end_step()
+}
+
+pub fn forget_grab(kind: Denomination) { @grabbed_at.swap_remove(kind) }
+
+// A drag's step lasts until it's released. Its first move can come before another slider's blur.
+pub fn end_step() {
+  if @step_start is some(step) and not @grabbed_at.has(step.kind) { @step_start = none }
+}
+
+pub fn slide(kind: Denomination, to: Packs) {
+  from = @grabbed_at.get(kind) else @mix.packs_of(kind)
   if try_slide(kind, from, to) { return }
 
   // A quick drag can jump back past where it began, which is then the nearest stop that works.
@@ -41,14 +68,19 @@ pub fn slide(kind: Denomination, from: Packs, to: Packs) {
 }
 
 fn try_slide(kind: Denomination, from: Packs, to: Packs) -> Bool {
-  begun: Mix? = if @slide_start?.kind == kind { @slide_start?.mix } else { none }
-  start = begun else @mix
-  slid = start.slide(kind, from, to, @locked) else return false
+  (start, step) = (continued(@slide_start, kind), continued(@step_start, kind))
+  slid = start.mix.slide(kind, from, to, @locked) else return false
 
-  // A slide has one step in the history for just as long as it's away from its start.
-  if slid == start and @mix != start { undo() } else { adjust(slid, is_new_step: @mix == start) }
-  @slide_start = SlideStart { kind, mix: start }
+  // A step is in the history for just as long as the drawer is away from where the step began.
+  is_recorded = @mix != step.mix
+  if slid == step.mix and is_recorded { undo() } else { adjust(slid, is_new_step: not is_recorded) }
+  (@slide_start, @step_start) = (start, step)
   true
+}
+
+// Keeps a start that's this slider's, and otherwise starts from the drawer as it is.
+fn continued(begun: Start?, kind: Denomination) -> Start {
+  if begun is some(start) and start.kind == kind { start } else { Start { kind, mix: @mix } }
 }
 
 pub fn set_amount(typed: Str) {
@@ -85,14 +117,14 @@ pub fn undo() {
 
 // Undo mustn't erase what another tab has done, and a refusal was about the drawer that's gone.
 fn forget_history() {
-  @slide_start = none
+  (@slide_start, @step_start) = (none, none)
   @refusal = ""
   @history.clear()
 }
 
 fn change_to(next: Setup, is_new_step: Bool = true) {
   if is_new_step and next != @setup.value { @history.record(@setup.value) }
-  @slide_start = none
+  (@slide_start, @step_start) = (none, none)
   @refusal = ""
   @setup.set(next)
 }

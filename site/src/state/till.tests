@@ -1,7 +1,7 @@
 import random { Rng }
 import test_tabs { BrowserTab, css, open_blank_tab, open_tab }
 import ../helpers {
-  depth_of, drag, from_the_bank, grab, lock, point_at_stop, stop_of, week_calls, worths,
+  depth_of, drag, from_the_bank, lock, point_at_stop, stop_of, week_calls, worths,
 }
 
 with test_tabs

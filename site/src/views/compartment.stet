@@ -1,5 +1,4 @@
 import icons { Icon }
-import ../rules/mix { Packs }
 import ../rules/money { Denomination, reais_text }
 import ../state/till
 import ./piece { Piece }
@@ -17,10 +16,6 @@ pub view Compartment(kind: Denomination) {
   live unit: Text = if kind.is_coin() { "roll" } else { "note" }
   live packs_text = @packs.with_noun(@unit, "{@unit}s")
 
-  // A drag counts from where it began, or a slider held between two stops would jump back and
-  // forth. The slider doesn't hear every release, so a key that moves it ends the drag too.
-  var grabbed_at: Packs? = none
-
   <div class="compartment money-{kind.name}" class.rolls={kind.is_coin()} class.locked={@is_locked}>
     <div class="well" style.--packs="{@packs}" style.--most="{max(@most, 1)}">
       <div class="pile"></div>
@@ -33,11 +28,13 @@ pub view Compartment(kind: Denomination) {
         disabled={@is_locked or @most == 0}
         aria-label="{kind.label} {@unit}s"
         aria-valuetext={@packs_text}
-        on.pointerdown={@grabbed_at = @packs}
-        on.pointerup={@grabbed_at = none}
-        on.pointercancel={@grabbed_at = none}
-        on.keydown={if sliding_keys.has(event.key) { @grabbed_at = none }}
-        on.input={till.slide(kind, @grabbed_at else @packs, value)}
+        on.pointerdown={till.grab(kind)}
+        on.pointerup={till.release(kind)}
+        on.pointercancel={till.release(kind)}
+        // The slider doesn't hear every release, so a key mustn't count from an old grab.
+        on.keydown={if sliding_keys.has(event.key) { till.forget_grab(kind) }}
+        on.blur={till.end_step()}
+        on.input={till.slide(kind, value)}
       />
     </div>
     <span class="packs">{@packs_text}</span>
