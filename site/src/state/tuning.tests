@@ -1,5 +1,5 @@
 import test_tabs { BrowserTab, becomes_true, css, open_tab, wait }
-import ../helpers { from_the_bank, lock, set_amount, text, worths }
+import ../helpers { from_the_bank, grab, lock, point_at_stop, set_amount, text, worths }
 
 with test_tabs
 
@@ -51,4 +51,19 @@ test "it gives way to whatever is done meanwhile" {
   stopped_at = worths(tab)
   wait(500ms)
   expect worths(tab) == stopped_at and tab.is_visible("Find a better mix")
+}
+
+test "after a drag that interrupts it, Undo gives the drawer that was there at the press" {
+  set_time_limit(120s)
+  tab = open_tab("/")
+  tab.set_frame_rate(4)
+  tab.click("Find a better mix")
+  grab(tab, "5c rolls")
+  at_the_press = worths(tab)
+  wait(3s)
+  point_at_stop(tab, "5c rolls", 12)
+  tab.pointer_up()
+  expect tab.value("5c rolls") == "12"
+  tab.click("Undo")
+  expect worths(tab) == at_the_press
 }
