@@ -40,6 +40,7 @@ pub live mix = @setup.value.mix
 pub live locked = @setup.value.locked
 pub live is_unreadable = @setup.is_unreadable
 pub live can_undo = @history.can_undo()
+pub live is_held = not @grabbed_at.is_empty()
 
 pub fn grab(kind: Denomination) {
   release(kind)
@@ -52,6 +53,8 @@ pub fn release(kind: Denomination) {
 }
 
 pub fn forget_grab(kind: Denomination) { @grabbed_at.swap_remove(kind) }
+
+pub fn release_all() { @grabbed_at.clear() }
 
 // A drag's step lasts until it's released. Its first move can come before another slider's blur.
 pub fn end_step() {

@@ -10,6 +10,9 @@ const swaps_a_frame = 4
 pub action improve() {
   skip if running
 
+  // A press whose release was never heard mustn't hold up the search.
+  till.release_all()
+
   var tuner = Tuner(till.mix, till.locked, shop.purchases)
   (start, first_score, locked, week) = (till.mix, tuner.score, till.locked, shop.week_number)
   while not tuner.is_done() {
@@ -17,6 +20,9 @@ pub action improve() {
 
     // Whatever the person does meanwhile wins.
     if till.mix != tuner.best or till.locked != locked or shop.week_number != week { return }
+
+    // It waits while a slider is held, so that Undo can give back the drawer from before the drag.
+    if till.is_held { continue }
 
     for _ in 0..swaps_a_frame { tuner.step() }
     if tuner.best != till.mix { till.adjust(tuner.best, is_new_step: till.mix == start) }

@@ -67,3 +67,32 @@ test "after a drag that interrupts it, Undo gives the drawer that was there at t
   tab.click("Undo")
   expect worths(tab) == at_the_press
 }
+
+test "it goes on after a press that moves nothing" {
+  tab = open_tab("/")
+  tab.click("Find a better mix")
+  tab.fire_event("5c rolls", "pointerdown")
+  wait(1s)
+  expect worths(tab) == from_the_bank
+  tab.fire_event("5c rolls", each("pointerup", "pointercancel"))
+  expect becomes_true(5s, () => worths(tab) != from_the_bank)
+}
+
+test "it isn't held up by an earlier press whose release was never heard" {
+  tab = open_tab("/")
+  tab.fire_event("5c rolls", "pointerdown")
+  tab.click("Find a better mix")
+  expect becomes_true(5s, () => worths(tab) != from_the_bank)
+}
+
+test "it isn't held up by a press on a locked slider" {
+  set_time_limit(120s)
+  tab = open_tab("/")
+  tab.set_frame_rate(4)
+  lock(tab, ["5c"])
+  tab.click("Find a better mix")
+  tab.point_at(css(".locked .well"), 20.0, 50.0)
+  tab.pointer_down()
+  at_the_press = worths(tab)
+  expect becomes_true(5s, () => worths(tab) != at_the_press)
+}

@@ -13,6 +13,7 @@ pub view Compartment(kind: Denomination) {
   live packs = till.mix.packs_of(kind)
   live most = till.mix.most_of(kind)
   live is_locked = till.locked.has(kind)
+  live is_disabled = @is_locked or @most == 0
   live unit: Text = if kind.is_coin() { "roll" } else { "note" }
   live packs_text = @packs.with_noun(@unit, "{@unit}s")
 
@@ -25,10 +26,10 @@ pub view Compartment(kind: Denomination) {
         min="0"
         max={@most}
         value={@packs}
-        disabled={@is_locked or @most == 0}
+        disabled={@is_disabled}
         aria-label="{kind.label} {@unit}s"
         aria-valuetext={@packs_text}
-        on.pointerdown={till.grab(kind)}
+        on.pointerdown={if event.button == 0 and not @is_disabled { till.grab(kind) }}
         on.pointerup={till.release(kind)}
         on.pointercancel={till.release(kind)}
         // The slider doesn't hear every release, so a key mustn't count from an old grab.
