@@ -16,7 +16,7 @@ It's written in Stet, and runs in the browser with no server. Stet's pages are e
 - **Undo** takes back one step at a time. Each drag, from press to release, is a step. Key presses on one slider are one step together, until the focus leaves it or a drag begins. A drag or a run of keys that leaves the drawer as it found it is no step.
 - **Read the day.** Each lane is one denomination's level, and each bell is a call for change. Drag across the chart, or press **Play the day**, to see what each customer hands over and gets back.
 - **Save a mix** to rank it. The fewest calls in the week wins, and ties go to the fewest fistfuls, which are change in more than ten pieces. Mixes are kept in your browser.
-- **Find a better mix** swaps money between compartments until no swap helps. That needn't be the best mix of all, and it's fitted to one week, so try it on another.
+- **Find a better mix** swaps money between compartments until no swap helps. A swap moves R$ 100, 50, 40, 20, 10, 5 or 2 from one unlocked compartment to another, in whole notes and rolls. What it finds needn't be the best mix of all, and it's fitted to one week, so try it on another.
 
 ## The rules
 
@@ -46,6 +46,7 @@ These are proved, in site/src/rules.
 | The ranking has every saved mix once, scored on the same purchases. Fewer calls come first, then fewer fistfuls, then the one that was saved first. | `rank` |
 | A mix's place is one more than the number that beat it, so two share a place just when they tie. | `place_of`, `places_are_fair` |
 | The search's score is always that of its mix. It only moves to a better mix, and is only done when none of its swaps helps. | `Tuner`, `Tuner.step`, `Tuner.is_done` |
+| The search has a swap of each of the seven sizes, between any two compartments where that's whole notes or rolls. | `swaps` |
 | Saving adds a mix unless it's there already, and changes no other. Deleting removes just the one that's named. No two share a name. | `Shelf`, `Shelf.add`, `Shelf.remove` |
 | A new mix gets the name that was typed, unless that looks blank or like one that's taken. Its name never looks like another's. | `Shelf.add` |
 
@@ -57,7 +58,7 @@ These are proved, in site/src/rules.
 
 - The made-up customers. A checksum in rules/customers.tests pins every purchase of the 52 weeks.
 - The values of the notes and coins, the sizes of the rolls and compartments, and the presets.
-- Which swaps the search tries, that it comes to an end, and that it gives way to you.
+- That the search comes to an end, and that it gives way to you.
 - Which names look alike (`as_seen`), and the name that a mix gets in place of one that's blank or taken.
 - "Put it back", dragging, the keys, Undo and storage. That saved mixes outlast a killed browser was tried by hand, and the tests only check where they're kept.
 - The chart's levels, the times of its bells, playback, and all else that the page draws.

@@ -26,6 +26,18 @@ fn all_swaps() -> List<Swap> {
 
 const swaps = all_swaps()
 
+// There's a swap of each size, between any two compartments where it's whole notes or rolls. The
+// sizes are written out again, so that one can't go missing from `swap_worths` unnoticed.
+claim every reais in [100, 50, 40, 20, 10, 5, 2] {
+  every from in compartments {
+    every to in compartments {
+      worth = reais * 100
+      is_whole = worth % from.pack_worth() == 0 and worth % to.pack_worth() == 0
+      swaps.has(Swap { from, to, worth }) == (from != to and is_whole)
+    }
+  }
+}
+
 // The work comes in steps, so that the page can draw between them.
 pub type Tuner {
   pub readonly best: Mix,

@@ -1,5 +1,5 @@
 import test_tabs { BrowserTab, becomes_true, css, open_tab, wait }
-import ../helpers { from_the_bank, grab, lock, point_at_stop, set_amount, text, worths }
+import ../helpers { from_the_bank, grab, lock, point_at_stop, set_amount, text, week_calls, worths }
 
 with test_tabs
 
@@ -13,12 +13,22 @@ test "the search lowers the calls, keeps the total and the locks, and is one ste
   tab = open_tab("/")
   tab.click("Lock R$ 10")
   run_to_the_end(tab)
-  calls = tab.texts(css(".display output"))[1]
+  calls = week_calls(tab)
   expect (calls.to_int() else 19) < 19
   expect tab.has_text(css(".toast"), "fell from 19 to {calls}.")
   expect worths(tab).sum() == 200 and worths(tab)[2] == 40 and tab.is_disabled("R$ 10 notes")
   tab.click("Undo")
   expect worths(tab) == from_the_bank
+}
+
+test "from the bank's mix, the search gets down to 7 calls and 21 fistfuls" {
+  set_time_limit(120s)
+  tab = open_tab("/")
+  run_to_the_end(tab)
+  expect week_calls(tab) == "7" and tab.screen().contains("With 7 calls and 21 fistfuls")
+  expect worths(tab) == [54, 10, 20, 40, 0, 5, 6, 5, 60, 0]
+  tab.click("Undo")
+  expect worths(tab) == from_the_bank and tab.is_disabled("Undo")
 }
 
 test "the search is for the week that's shown" {
@@ -27,7 +37,7 @@ test "the search is for the week that's shown" {
   tab.click("Next week")
   lock(tab, ["5c", "10c", "25c", "R$ 2", "R$ 5", "R$ 10"])
   run_to_the_end(tab)
-  expect tab.has_text(css(".toast"), "fell from 13 to {tab.texts(css(".display output"))[1]}.")
+  expect tab.has_text(css(".toast"), "fell from 13 to {week_calls(tab)}.")
 }
 
 test "it says so when it finds nothing" {
