@@ -1,3 +1,4 @@
+import json
 import ./mix { Preset }
 import ./money { Cash }
 import ./plain_till { plain_calls, plain_day, plain_fistfuls }
@@ -36,14 +37,21 @@ test "of two mixes with the same calls, the one with fewer fistfuls is listed fi
   expect standings.map(it => it.saved.name) == ["bank", "coins"]
 }
 
+fn bank_with_50c_rolls(rolls: Int) -> Mix {
+  Preset.bank.mix(200).slide(:coin_50, 1, rolls, []) else panic("the rolls fit")
+}
+
 // These are the mixes and the weeks that the page tests show.
 test "the plain till gives the page tests' scores" {
   bank = Preset.bank.mix(200)
-  slid = bank.slide(:coin_50, 1, 6, []) else panic("six rolls fit")
+  searched = json.decode<Mix>(`{"amount":200,"packs":[5,3,1,6,0,27,2,2,2,0,0,0]}`)
   (mix, week, calls, fistfuls) = each(
     (bank, 1, 19, 24),
     (bank, 2, 13, 21),
-    (slid, 1, 11, 28),
+    (bank_with_50c_rolls(3), 1, 13, 25),
+    (bank_with_50c_rolls(5), 1, 12, 27),
+    (bank_with_50c_rolls(6), 1, 11, 28),
+    (searched, 1, 7, 21),
     (Preset.even.mix(200), 1, 13, 68),
     (Preset.even.mix(200), 2, 11, 82),
     (Preset.coins.mix(200), 1, 7, 32),
