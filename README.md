@@ -15,8 +15,12 @@ It's written in Stet, and runs in the browser with no server. Stet's pages are e
 - **Type the float** as whole reais from 1 to 2000, such as "1500", "1.500" or "R$ 1.500,00". From a thousand up, a dot may come before the last three digits. "R$" may come first, with or without a space, and ",00" may come last. Spaces at either end don't count. Anything else leaves the drawer as it was, and is told "Enter whole reais, from 1 to 2000." Nothing is rounded.
 - **Undo** takes back one step at a time. Each drag, from press to release, is a step. Key presses on one slider are one step together, until the focus leaves it or a drag begins. A drag or a run of keys that leaves the drawer as it found it is no step.
 - **Read the day.** Each lane is one denomination's level, and each bell is a call for change. Drag across the chart, or press **Play the day**, to see what each customer hands over and gets back.
-- **Save a mix** to rank it. The fewest calls in the week wins, and ties go to the fewest fistfuls, which are change in more than ten pieces. Mixes are kept in your browser.
-- **Find a better mix** swaps money between compartments until no swap helps. A swap moves R$ 100, 50, 40, 20, 10, 5 or 2 from one unlocked compartment to another, in whole notes and rolls. What it finds needn't be the best mix of all, and it's fitted to one week, so try it on another.
+- **Read the year.** The panel below has the drawer's calls in each of the 52 weeks and on each day of the week, its calls and fistfuls in all, and how many of the 364 days have no call. Choose a bar to see that week, on the same day. The worst day is the one with the most calls, and the earliest of those that tie. A year with no calls has none.
+- **Save a mix** to rank it. The fewest calls wins, and ties go to the fewest fistfuls, which are change in more than ten pieces. Mixes are kept in your browser.
+- **Judge by** Week or Year. The ranking, the sentence beside "Save mix" and the search go by the week that's shown, or by all 52. On Year, each row also says in how many weeks that mix has fewer calls than the drawer's, the same, and more. The switch starts on Week and is remembered. It isn't a step for Undo, and never changes the drawer.
+- **Find a better mix** swaps money between compartments until no swap helps. A swap moves R$ 100, 50, 40, 20, 10, 5 or 2 from one unlocked compartment to another, in whole notes and rolls. What it finds needn't be the best mix of all, and on Week it's fitted to that one week. A search is one step for Undo. It stops, and keeps the best mix so far, if you press "Stop looking", change the drawer or a lock, or move the switch. On Week it also stops if you show another week.
+
+The year's figures come a moment late. Until they do, the page says that it's working them out, and shows none of an earlier mix's in their place. You can save, load and delete meanwhile.
 
 ## The rules
 
@@ -27,6 +31,8 @@ The owner has settled these:
 - Of the combinations that work, the operator gives the one with the most of the largest pieces, even if another has fewer pieces.
 - A shelf of saved mixes that has a damaged one is set aside whole, and the page says so.
 - There's an Undo, and no Redo.
+- Every figure for the year is what you'd get by going through the 52 weeks one by one, with the very mix that it's shown for.
+- On Year, no mix ranks below one that it beats over the year, and the search never leaves a mix that's worse over the year.
 
 These are proved, in site/src/rules.
 
@@ -74,7 +80,7 @@ rules/plain_till.tests is a slow, plain till that shares no code with the real o
 - The search waits while a slider is held, and stops if the slider is moved.
 - Of two stops that are as near, a slider takes the lower. A drag that's refused goes back to where it began.
 - Prices are in steps of 5 centavos, since the 1-centavo coin is no longer made.
-- There are 52 made-up weeks, which never change. The till opens with the same mix each morning. Mixes are ranked over a week, since one day is largely luck, and the table can also be sorted by the day that's shown.
+- There are 52 made-up weeks, which never change. The till opens with the same mix each morning. Mixes are ranked over a week or the year, since one day is largely luck, and the table can also be sorted by the day that's shown.
 - At a call, the customer gets the usual change, largest pieces first, as if nothing were short. The safe sends a roll, or five notes, of whichever of those pieces the drawer is short of, or just enough if that's too few, and of anything up to R$ 5 that has run out. So a poor float is rescued by its first call, and a larger float can now and then do worse on one day.
 - Loading a mix or a preset clears the locks.
 - A name that's taken gets a number. Extra spaces, invisible characters and how an accent was typed don't make a name different, but capitals do.
