@@ -7,6 +7,8 @@ import ./money { Cash, Denomination, usual_pieces }
 pub const opening = 7 * 60
 pub const closing = 21 * 60
 
+pub type WeekNumber = Int where 1 <= it <= 52
+
 // `big_notes` is the chance that a customer pays straight from the cash machine.
 pub table Day | label: Str  | mood: Str                                 | customers: Int | big_notes: F64 {
   monday      | "Monday"    | "A quiet start to the week"               | 60             | 0.30
@@ -41,7 +43,17 @@ pub fn purchases(week: Int, day: Day) -> List<Purchase> {
 
 // Each day's purchases, from Monday on.
 pub fn week_of_purchases(week: Int) -> List<List<Purchase>> {
+  claim result.size == 7
+
   Day.all.map(day => purchases(week, day))
+}
+
+// Each week's purchases, from week 1 on.
+pub fn year_of_purchases() -> List<List<List<Purchase>>> {
+  claim result.size == 52
+  claim every at in 0..52 { result[at] == week_of_purchases(at + 1) }
+
+  List.filled_by(52, at => week_of_purchases(at + 1))
 }
 
 // Each customer gets a minute of their own, after the till has opened.

@@ -1,4 +1,4 @@
-// Scores mixes against a week of purchases, and ranks them.
+// Scores mixes against weeks of purchases, and ranks them.
 import json { Json }
 import ./customers { Purchase }
 import ./mix { Mix }
@@ -28,9 +28,30 @@ pub fn Score.of(mix: Mix, week: [List<Purchase>]) -> Score {
   }
 }
 
+pub fn weekly_scores(mix: Mix, weeks: [List<List<Purchase>>]) -> List<Score> {
+  claim result.size == weeks.size
+  claim every at in 0..weeks.size { result[at] == Score.of(mix, weeks[at]) }
+
+  weeks.map(week => Score.of(mix, week))
+}
+
+// Several weeks' scores as one.
+pub fn Score.total(scores: [Score]) -> Score {
+  claim result.daily_calls.sum() == scores.sum(score => score.daily_calls.sum())
+  claim result.fistfuls == scores.sum(score => score.fistfuls)
+
+  var total = Score { daily_calls: [], fistfuls: 0 }
+  for score in scores {
+    total.daily_calls.extend(score.daily_calls)
+    total.fistfuls += score.fistfuls
+  }
+
+  total
+}
+
 pub fn Score.calls(self) -> Int { @daily_calls.sum() }
 
-// The fewest calls in the week wins, and ties go to the fewest fistfuls.
+// The fewest calls wins, and ties go to the fewest fistfuls.
 pub spec fn is_better(score: Score, other: Score) -> Bool {
   score.daily_calls.sum() < other.daily_calls.sum()
     or (score.daily_calls.sum() == other.daily_calls.sum() and score.fistfuls < other.fistfuls)

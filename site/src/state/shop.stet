@@ -1,11 +1,9 @@
 // Which customers are being replayed, and how the drawer's mix does against them.
 import json { Json }
 import storage
-import ../rules/customers { Day }
+import ../rules/customers { Day, WeekNumber }
 import ../rules/replay { replay_week }
 import ./till
-
-pub type WeekNumber = Int where 1 <= it <= 52
 
 data Calendar { week: WeekNumber = 1, day: Day = :wednesday }
 Calendar is Json

@@ -1,8 +1,8 @@
 import icons { Icon }
 import widgets/tabs
-import ../rules/customers { Day, clock_text }
+import ../rules/customers { Day, WeekNumber, clock_text }
 import ../rules/replay { Replay }
-import ../state/shop { WeekNumber }
+import ../state/shop
 import ./chart { Chart }
 import ./counter { Counter }
 

@@ -1,0 +1,87 @@
+// How a mix does over all 52 weeks.
+import ./customers { Day, WeekNumber, week_of_purchases, year_of_purchases }
+import ./mix { Mix }
+import ./ranking { Score, weekly_scores }
+
+// A year carries its mix, so that its figures can't be taken for another's.
+pub type Year { pub readonly mix: Mix, pub readonly weeks: List<Score> }
+  // It's what you'd get by going through the weeks one by one.
+  claim @weeks.size == 52
+  claim every at in 0..52 { @weeks[at] == Score.of(@mix, week_of_purchases(at + 1)) }
+  claim every week in @weeks { week.daily_calls.size == 7 }
+
+pub fn Year.of(mix: Mix) -> Year {
+  claim result.mix == mix
+
+  Year { mix, weeks: weekly_scores(mix, year_of_purchases()) }
+}
+
+pub fn Year.score(self) -> Score {
+  claim result.daily_calls.sum() == @weeks.sum(week => week.daily_calls.sum())
+  claim result.fistfuls == @weeks.sum(week => week.fistfuls)
+
+  Score.total(@weeks)
+}
+
+pub fn Year.calls_in(self, week: WeekNumber) -> Int {
+  claim result == Score.of(@mix, week_of_purchases(week)).daily_calls.sum()
+
+  @weeks[week - 1].calls()
+}
+
+pub fn Year.calls_on(self, week: WeekNumber, day: Day) -> Int {
+  claim result == Score.of(@mix, week_of_purchases(week)).daily_calls[Int(day)]
+
+  @weeks[week - 1].daily_calls[Int(day)]
+}
+
+pub fn Year.calls_on_every(self, day: Day) -> Int {
+  claim result == @weeks.sum(week => week.daily_calls[Int(day)])
+
+  @weeks.sum(week => week.daily_calls[Int(day)])
+}
+
+// How many days have no call.
+pub fn Year.clear_days(self) -> Int {
+  claim result == @weeks.sum(week => week.daily_calls.count(calls => calls == 0))
+
+  @weeks.sum(week => week.daily_calls.count(calls => calls == 0))
+}
+
+pub data WorstDay { week: WeekNumber, day: Day, calls: Int }
+
+// Of the year's first `days` days, none has more calls than this one, and every earlier one has
+// fewer. If there's no such day, they have no calls.
+spec fn Year.is_worst_of(self, days: Int, found: WorstDay?) -> Bool {
+  every at in 0..52 {
+    every day in 0..7 {
+      calls = @weeks[at].daily_calls[day]
+      if at * 7 + day < days {
+        match found {
+          none => calls <= 0
+          some(worst) if at * 7 + day < (worst.week - 1) * 7 + Int(worst.day) => calls < worst.calls
+          some(worst) => calls <= worst.calls
+        }
+      }
+    }
+  }
+}
+
+pub fn Year.worst_day(self) -> WorstDay? {
+  claim @is_worst_of(364, result)
+  claim if result is some(worst) {
+    worst.calls > 0 and worst.calls == @weeks[worst.week - 1].daily_calls[Int(worst.day)]
+  }
+
+  var worst: WorstDay? = none
+  for at in 0..364 {
+    invariant @is_worst_of(at, worst)
+    invariant if worst is some(found) { (found.week - 1) * 7 + Int(found.day) < at }
+
+    (week, day) = (at / 7 + 1, Day.all[at % 7])
+    calls = @weeks[week - 1].daily_calls[Int(day)]
+    if calls > (worst?.calls else 0) { worst = WorstDay { week, day, calls } }
+  }
+
+  worst
+}
