@@ -1,8 +1,12 @@
+import site
 import widgets/toasts
 import widgets/tooltips
 import ./views/day { DayPanel }
 import ./views/drawer { Drawer }
 import ./views/standings { Standings }
+import ./views/year { YearPanel }
+
+const config = site.Config { wasm: ["site/src/rules/heavy"] }
 
 view Page() {
   <main>
@@ -15,6 +19,7 @@ view Page() {
     </header>
     <Drawer/>
     <DayPanel/>
+    <YearPanel/>
     <Standings/>
     <toasts.ToastList/>
     <tooltips.Tooltips/>

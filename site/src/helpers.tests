@@ -1,5 +1,5 @@
 // What the page tests share.
-import test_tabs { BrowserTab, css, open_tab }
+import test_tabs { BrowserTab, becomes_true, css, open_tab }
 import ./rules/customers { Day }
 
 pub fn text(tab: BrowserTab, selector: Str) -> Text { tab.texts(css(selector)).join(" | ") }
@@ -67,4 +67,14 @@ pub fn open_friday() -> BrowserTab {
   tab = open_tab("/")
   show_day(tab, :friday)
   tab
+}
+
+pub fn wait_for_the_year(tab: BrowserTab) {
+  expect becomes_true(5s, () => not tab.screen().contains("Working out"))
+}
+
+// The year's calls, its fistfuls and its days with no call, once they're ready.
+pub fn year_totals(tab: BrowserTab) -> Text {
+  wait_for_the_year(tab)
+  text(tab, ".totals dd")
 }

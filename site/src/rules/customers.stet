@@ -48,14 +48,6 @@ pub fn week_of_purchases(week: Int) -> List<List<Purchase>> {
   Day.all.map(day => purchases(week, day))
 }
 
-// Each week's purchases, from week 1 on.
-pub fn year_of_purchases() -> List<List<List<Purchase>>> {
-  claim result.size == 52
-  claim every at in 0..52 { result[at] == week_of_purchases(at + 1) }
-
-  List.filled_by(52, at => week_of_purchases(at + 1))
-}
-
 // Each customer gets a minute of their own, after the till has opened.
 fn arrivals(edit rng: Rng, count: Int) -> List<Int> {
   var minutes = List<Int>()

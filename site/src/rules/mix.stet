@@ -13,7 +13,7 @@ pub type Packs = Int where 0 <= it <= 60
 pub const compartments = Denomination.all.filter(kind => kind.room > 0)
 
 // How many packs there are of each denomination.
-type Tray = [Packs; 12]
+pub type Tray = [Packs; 12]
 
 fn total_of(packs: Tray) -> Int {
   Denomination.all.sum(kind => packs[Int(kind)] * kind.pack_worth())
@@ -21,12 +21,23 @@ fn total_of(packs: Tray) -> Int {
 
 fn has_room_for(packs: Tray) -> Bool { Denomination.all.all(kind => packs[Int(kind)] <= kind.room) }
 
-pub type Mix { pub readonly amount: Amount, packs: Tray }
+pub type Mix { pub readonly amount: Amount, pub readonly packs: Tray }
   // The float always totals the set amount, in whole notes and rolls.
   claim total_of(@packs) == @amount * 100
   claim has_room_for(@packs)
 
 pub Mix is Json
+
+// The mix that has just these packs, if they make one.
+pub fn Mix.from_packs(packs: Tray) -> Mix? {
+  claim every mix: Mix {
+    if mix.packs == packs { result == mix }
+  }
+
+  amount = try Amount.of(total_of(packs) / 100)
+  if total_of(packs) != amount * 100 or not has_room_for(packs) { return none }
+  Mix { amount, packs }
+}
 
 pub fn Mix.packs_of(self, kind: Denomination) -> Packs {
   claim result <= kind.room

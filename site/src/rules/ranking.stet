@@ -28,13 +28,6 @@ pub fn Score.of(mix: Mix, week: [List<Purchase>]) -> Score {
   }
 }
 
-pub fn weekly_scores(mix: Mix, weeks: [List<List<Purchase>>]) -> List<Score> {
-  claim result.size == weeks.size
-  claim every at in 0..weeks.size { result[at] == Score.of(mix, weeks[at]) }
-
-  weeks.map(week => Score.of(mix, week))
-}
-
 // Several weeks' scores as one.
 pub fn Score.total(scores: [Score]) -> Score {
   claim result.daily_calls.sum() == scores.sum(score => score.daily_calls.sum())

@@ -1,7 +1,8 @@
 // How a mix does over all 52 weeks.
-import ./customers { Day, WeekNumber, week_of_purchases, year_of_purchases }
+import ./customers { Day, WeekNumber, week_of_purchases }
+import ./heavy { weekly_scores }
 import ./mix { Mix }
-import ./ranking { Score, weekly_scores }
+import ./ranking { Score }
 
 // A year carries its mix, so that its figures can't be taken for another's.
 pub type Year { pub readonly mix: Mix, pub readonly weeks: List<Score> }
@@ -13,7 +14,15 @@ pub type Year { pub readonly mix: Mix, pub readonly weeks: List<Score> }
 pub fn Year.of(mix: Mix) -> Year {
   claim result.mix == mix
 
-  Year { mix, weeks: weekly_scores(mix, year_of_purchases()) }
+  Year { mix, weeks: weekly_scores(mix.packs) }
+}
+
+// Looks a mix up among the years that have been worked out.
+pub fn year_of(mix: Mix, known: [Year]) -> Year? {
+  claim if result is some(year) { year.mix == mix }
+  claim (result is none) == every year in known { year.mix != mix }
+
+  known.first_where(year => year.mix == mix)
 }
 
 pub fn Year.score(self) -> Score {

@@ -16,6 +16,8 @@ pub live purchases = customers.week_of_purchases(@week_number)
 pub live week = replay_week(till.mix, @purchases)
 pub live today = @week[Int(@day)]
 
-pub fn show_day(day: Day) { @calendar.set(Calendar { week: @week_number, day }) }
+pub fn show(week: WeekNumber, day: Day) { @calendar.set(Calendar { week, day }) }
 
-pub fn show_week(week: WeekNumber) { @calendar.set(Calendar { week, day: @day }) }
+pub fn show_day(day: Day) { show(@week_number, day) }
+
+pub fn show_week(week: WeekNumber) { show(week, @day) }

@@ -7,7 +7,7 @@ import ./chart { Chart }
 import ./counter { Counter }
 
 pub view DayPanel() {
-  <section class="panel day" aria-label="The day at the till">
+  <section id="day" class="panel day" aria-label="The day at the till">
     <div class="calendar">
       <DayTabs/>
       <div class="week">

@@ -1,0 +1,40 @@
+// Works out how mixes do over the year. That's done in workers, so the figures come a moment late.
+import worker
+import ../rules/mix { Mix }
+import ../rules/year { Year, year_of }
+import ./till
+
+// The mixes that a drag only passes through aren't worked out.
+const time_to_settle = 100ms
+const time_to_retry = 3s
+
+// A year is only ever looked up by its mix, so one that comes late can't be shown for another.
+var known: List<Year> = []
+
+// Whether the last worker couldn't be started, as when the connection is down.
+pub var is_stuck = false
+
+pub live of_drawer = year_of(till.mix, @known)
+
+task work_out_the_drawer {
+  restart on till.mix
+
+  await work_out([till.mix])
+}
+
+fn work_out(mixes: List<Mix>) {
+  missing = mixes.filter(mix => year_of(mix, @known) is none)
+  if missing.is_empty() { return }
+
+  await sleep(time_to_settle)
+  loop {
+    found = await worker.run(() => missing.map(mix => Year.of(mix)))
+    @is_stuck = found is none
+    if found is some(years) { return remember(years) }
+    await sleep(time_to_retry)
+  }
+}
+
+fn remember(years: List<Year>) {
+  @known = (@known + years).filter(year => year.mix == till.mix)
+}
