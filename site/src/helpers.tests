@@ -78,3 +78,7 @@ pub fn year_totals(tab: BrowserTab) -> Text {
   wait_for_the_year(tab)
   text(tab, ".totals dd")
 }
+
+pub fn shown_day(tab: BrowserTab) -> Text {
+  "{text(tab, ".week > span")}, {text(tab, "[role=tab][aria-selected=true]")}"
+}

@@ -35,6 +35,7 @@ fn work_out(mixes: List<Mix>) {
   }
 }
 
-fn remember(years: List<Year>) {
-  @known = (@known + years).filter(year => year.mix == till.mix)
+fn remember(take years: List<Year>) {
+  @known.append(years)
+  @known.retain(year => year.mix == till.mix)
 }

@@ -11,8 +11,8 @@ h3, dt { margin: 0; color: var(--muted-foreground); font: 400 0.78rem / 1.5 var(
 dl { display: grid; gap: 0.25rem; margin: 0 }
 dd { margin: 0; font-weight: 700 }
 
-.totals { grid-template-columns: 1fr 1fr 2fr }
-.totals dd { font-size: 1.9rem; line-height: 1.4 }
+.totals { grid-template-columns: 4fr 5fr 8fr }
+.totals dd { font-size: 1.7rem; line-height: 2.6rem }
 
 .weekdays { grid-template-columns: repeat(7, minmax(0, 1fr)); text-align: center }
 .weekdays div { padding: 0.15rem 0; border-radius: 0.5rem; background: var(--paper) }

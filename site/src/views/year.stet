@@ -1,6 +1,7 @@
 import ../rules/customers { Day }
 import ../state/shop
 import ../state/years
+import ./week_bars { WeekBars }
 import ./working { Working, figure_text }
 
 pub view YearPanel() {
@@ -29,6 +30,10 @@ pub view YearPanel() {
       </div>
       <WorstDay/>
     </div>
+    <div>
+      <h3>"Each week's calls, above its number. Choose one to see that week."</h3>
+      <WeekBars/>
+    </div>
   </section>
 }
 
@@ -49,7 +54,7 @@ view WorstDay() {
             class="small"
             on.click={
               shop.show(worst.week, worst.day)
-              Window.scroll_into_view("day")
+              Window.scroll_to("day")
             }
           >
             "Show that day"

@@ -1,12 +1,8 @@
 // The figures are the ticket's. rules/year.tests compares a whole year with the plain till.
-import test_tabs { BrowserTab, css, open_tab, wait }
-import ../helpers { set_amount, text, year_totals }
+import test_tabs { css, open_tab, wait }
+import ../helpers { set_amount, shown_day, text, year_totals }
 
 with test_tabs
-
-fn shown_day(tab: BrowserTab) -> Text {
-  "{text(tab, ".week > span")}, {text(tab, "[role=tab][aria-selected=true]")}"
-}
 
 test "the panel has the bank's year" {
   tab = open_tab("/")
@@ -50,7 +46,7 @@ test "until a mix's figures come, the panel says that it's working and shows no 
   tab.click("Coins first")
   expect tab.is_visible("Working out the year…")
   while tab.is_visible("Working out the year…") {
-    expect tab.texts(css(".year :is(dd, .worst)")) == List.filled(11, "…")
+    expect tab.texts(css(".year :is(dd, .worst, .bar b)")) == List.filled(11 + 52, "…")
     wait(5ms)
   }
 
