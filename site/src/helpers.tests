@@ -82,3 +82,21 @@ pub fn year_totals(tab: BrowserTab) -> Text {
 pub fn shown_day(tab: BrowserTab) -> Text {
   "{text(tab, ".week > span")}, {text(tab, "[role=tab][aria-selected=true]")}"
 }
+
+// Each row's rank, name, float, calls on the day, calls in the week or the year, and fistfuls.
+pub fn ranking(tab: BrowserTab) -> List<Text> {
+  var lines = List<Text>()
+  for cells in tab.texts(css("tr:has(.place) :is(td, th):not(:has(.miniature, .buttons))"))
+      .chunks(6) {
+    lines.push(cells.join(", "))
+  }
+
+  lines
+}
+
+pub fn open_on_year() -> BrowserTab {
+  tab = open_tab("/")
+  tab.click("Year")
+  wait_for_the_year(tab)
+  tab
+}

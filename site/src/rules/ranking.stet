@@ -98,7 +98,10 @@ pub fn rank(mixes: [SavedMix], week: [List<Purchase>]) -> List<Standing> {
     }
   }
 
-  standings = mixes.map(saved => Standing { saved, score: Score.of(saved.mix, week) })
+  best_first(mixes.map(saved => Standing { saved, score: Score.of(saved.mix, week) }))
+}
+
+pub fn best_first(standings: [Standing]) -> List<Standing> {
   standings.sorted_by(standing => (standing.score.calls(), standing.score.fistfuls))
 }
 

@@ -2,7 +2,7 @@
 import ./customers { Day, WeekNumber, week_of_purchases }
 import ./heavy { weekly_scores }
 import ./mix { Mix }
-import ./ranking { Score }
+import ./ranking { SavedMix, Score, Standing, best_first, is_in_order, is_tie }
 
 // A year carries its mix, so that its figures can't be taken for another's.
 pub type Year { pub readonly mix: Mix, pub readonly weeks: List<Score> }
@@ -93,4 +93,32 @@ pub fn Year.worst_day(self) -> WorstDay? {
   }
 
   worst
+}
+
+// Ranks the mixes whose years have been worked out, best first.
+pub fn rank_by_year(mixes: [SavedMix], known: [Year]) -> List<Standing> {
+  // Each of them is there once, with the score of its own year.
+  claim is_permutation(
+    result,
+    mixes
+      .filter(saved => year_of(saved.mix, known) is not none)
+      .map(saved => Standing { saved, score: Year.of(saved.mix).score() }),
+  )
+
+  // No mix is listed below one that it beats over the year.
+  claim is_in_order(result)
+
+  // Of two that tie, the one that was saved first is listed first.
+  claim every later in 0..result.size {
+    every earlier in 0..later {
+      if is_tie(result[earlier].score, result[later].score) {
+        appears_before(mixes, result[earlier].saved, result[later].saved)
+      }
+    }
+  }
+
+  best_first(mixes.filter_map(saved => Standing {
+    saved,
+    score: (try year_of(saved.mix, known)).score(),
+  }))
 }

@@ -16,6 +16,17 @@ test "a year with no calls has no worst day" {
   expect year.worst_day() is none
 }
 
+test "the ranking leaves out a mix whose year isn't known, and keeps ties in the order saved" {
+  mixes = [350, 250, 100, 300].map(reais => SavedMix {
+    name: "{reais}",
+    mix: Preset.bank.mix(200).with_amount(reais, []) else panic("nothing is locked"),
+  })
+
+  known = [3, 1, 0].map(at => Year.of(mixes[at].mix))
+  expect rank_by_year(mixes, known).map(it => it.saved.name) == ["350", "300", "250"]
+  expect rank_by_year(mixes, []).is_empty() and rank_by_year([], known).is_empty()
+}
+
 test "a year goes as its 364 days do at the plain till" {
   set_time_limit(4m)
   mix = Preset.coins.mix(200)

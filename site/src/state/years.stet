@@ -1,7 +1,9 @@
 // Works out how mixes do over the year. That's done in workers, so the figures come a moment late.
 import worker
 import ../rules/mix { Mix }
-import ../rules/year { Year, year_of }
+import ../rules/year { Year, rank_by_year, year_of }
+import ./judging
+import ./saved
 import ./till
 
 // The mixes that a drag only passes through aren't worked out.
@@ -14,7 +16,10 @@ var known: List<Year> = []
 // Whether the last worker couldn't be started, as when the connection is down.
 pub var is_stuck = false
 
-pub live of_drawer = year_of(till.mix, @known)
+pub live of_drawer = of(till.mix)
+pub live standings = rank_by_year(saved.mixes, @known)
+
+pub fn of(mix: Mix) -> Year? { year_of(mix, @known) }
 
 task work_out_the_drawer {
   restart on till.mix
@@ -22,8 +27,16 @@ task work_out_the_drawer {
   await work_out([till.mix])
 }
 
+// They come all at once, so that the ranking's rows move only once.
+task work_out_the_shelf {
+  run while judging.is_by_year
+  restart on saved.mixes
+
+  await work_out(saved.mixes.map(it => it.mix))
+}
+
 fn work_out(mixes: List<Mix>) {
-  missing = mixes.filter(mix => year_of(mix, @known) is none)
+  missing = mixes.filter(mix => of(mix) is none)
   if missing.is_empty() { return }
 
   await sleep(time_to_settle)
@@ -37,5 +50,5 @@ fn work_out(mixes: List<Mix>) {
 
 fn remember(take years: List<Year>) {
   @known.append(years)
-  @known.retain(year => year.mix == till.mix)
+  @known.retain(year => year.mix == till.mix or saved.mixes.any(it => it.mix == year.mix))
 }

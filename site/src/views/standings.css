@@ -3,6 +3,7 @@
 header { display: flex; flex-wrap: wrap; justify-content: space-between; gap: 0.8rem 2rem; margin-bottom: 0.8rem }
 hgroup { flex: 0 1 34rem }
 hgroup p { margin: 0; color: var(--muted-foreground); font-size: 0.8rem }
+.title { display: flex; flex-wrap: wrap; align-items: center; gap: 0 0.8rem }
 h2 { margin: 0; font: 700 1.55rem / 1.2 var(--font-heading) }
 .unreadable { margin: 0 0 0.8rem; color: var(--alarm) }
 .standings :global(.wrap) { min-width: 7rem; overflow-wrap: anywhere }

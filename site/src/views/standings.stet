@@ -3,23 +3,45 @@ import icons { Icon }
 import extra/data_table { column }
 import ../rules/mix { Mix, compartments }
 import ../rules/money { reais_text }
-import ../rules/ranking { handful, place_of }
+import ../rules/ranking { Standing, handful }
+import ../state/judging
 import ../state/saved
 import ../state/shop
 import ../state/till
+import ../state/years
+import ./judge_switch { JudgeSwitch }
 import ./save_form { SaveForm }
+import ./working { Working, figure_text }
 
-data Row { place: Int, name: Text, amount: Int, day_calls: Int, week_calls: Int, fistfuls: Int }
+// A figure is none until it has been worked out.
+data Row {
+  place: Int? = none,
+  name: Text,
+  amount: Int,
+  day_calls: Int? = none,
+  calls: Int? = none,
+  fistfuls: Int? = none,
+}
+
 Row is fields.Fields
 
-live rows = saved.standings.map(standing => Row {
-  place: place_of(standing.score, saved.standings),
-  name: standing.saved.name,
-  amount: standing.saved.mix.amount,
-  day_calls: standing.score.daily_calls[Int(shop.day)],
-  week_calls: standing.score.calls(),
-  fistfuls: standing.score.fistfuls,
-})
+live rows = saved.standings.map(standing => ranked_row(standing))
+  + saved.waiting.map(it => Row { name: it.name, amount: it.mix.amount })
+
+fn ranked_row(standing: Standing) -> Row {
+  Row {
+    place: saved.place_for(standing.score),
+    name: standing.saved.name,
+    amount: standing.saved.mix.amount,
+    day_calls: if judging.is_by_year {
+      years.of(standing.saved.mix)?.calls_on(shop.week_number, shop.day)
+    } else {
+      standing.score.daily_calls[Int(shop.day)]
+    },
+    calls: standing.score.calls(),
+    fistfuls: standing.score.fistfuls,
+  }
+}
 
 live columns = [
   column("place", "Rank"),
@@ -27,8 +49,8 @@ live columns = [
   column("split", "Rolls and notes", has_data: false),
   column("amount", "Float"),
   column("day_calls", "{shop.day.short_label()} calls"),
-  column("week_calls", "Week's calls"),
-  column("fistfuls", "Fistfuls"),
+  column("calls", "{judging.span.label}'s calls"),
+  column("fistfuls", if judging.is_by_year { "Year's fistfuls" } else { "Fistfuls" }),
   data_table.actions_column("Actions", width: 150),
 ]
 
@@ -38,12 +60,21 @@ pub view Standings() {
   <section class="panel standings" aria-label="Saved mixes">
     <header>
       <hgroup>
-        <h2>"Saved mixes"</h2>
+        <div class="title">
+          <h2>"Saved mixes"</h2>
+          if not saved.waiting.is_empty() { <small><Working/></small> }
+        </div>
         <p>
-          "Each one meets the same customers, those of week {shop.week_number}, and the fewest calls wins. "
-          "Ties go to the fewest fistfuls: change in more than {handful} pieces."
+          if judging.is_by_year {
+            "Each one meets the same customers, those of all 52 weeks, and the fewest calls in the year wins. "
+            "Ties go to the fewest fistfuls in the year: change in more than {handful} pieces."
+          } else {
+            "Each one meets the same customers, those of week {shop.week_number}, and the fewest calls wins. "
+            "Ties go to the fewest fistfuls: change in more than {handful} pieces."
+          }
         </p>
       </hgroup>
+      <JudgeSwitch/>
       <SaveForm/>
     </header>
     if saved.is_unreadable {
@@ -57,13 +88,17 @@ pub view Standings() {
       empty="Nothing is saved. Save a mix, and then try to beat it."
     >
       view cell(row, field) {
-        mix = saved.standings.first_where(it => it.saved.name == row.name)?.saved.mix else return
+        mix = saved.mixes.first_where(it => it.name == row.name)?.mix else return
         match field {
-          "place" => <span class="place" class.first={row.place == 1}>"{row.place}"</span>
+          "place" => <span class="place" class.first={row.place == 1}>
+            {figure_text(row.place)}
+          </span>
           "name" => <strong>{row.name}</strong>
           "split" => <Split mix={mix}/>
           "amount" => "{reais_text(row.amount * 100)}"
-          "week_calls" => <strong>"{row.week_calls}"</strong>
+          "day_calls" => "{figure_text(row.day_calls)}"
+          "calls" => <strong>{figure_text(row.calls)}</strong>
+          "fistfuls" => "{figure_text(row.fistfuls)}"
           "actions" => <Actions name={row.name} mix={mix}/>
           else => "{@table.cell_text(row, field)}"
         }

@@ -1,21 +1,10 @@
 import json
-import test_tabs { BrowserTab, css, open_tab }
-import ../helpers { from_the_bank, save, set_amount, show_day, text, worths }
+import test_tabs { css, open_tab }
+import ../helpers { from_the_bank, ranking, save, set_amount, show_day, text, worths }
 import ../rules/mix { Preset }
 import ../rules/shelf { Shelf }
 
 with test_tabs
-
-// Each row's rank, name, float, calls on the day, calls in the week and fistfuls.
-fn ranking(tab: BrowserTab) -> List<Text> {
-  var lines = List<Text>()
-  for cells in tab.texts(css("tr:has(.place) :is(td, th):not(:has(.miniature, .buttons))"))
-      .chunks(6) {
-    lines.push(cells.join(", "))
-  }
-
-  lines
-}
 
 test "a saved mix takes the rank that it was promised, and keeps it after a reload" {
   tab = open_tab("/")

@@ -1,0 +1,66 @@
+import test_tabs { open_tab }
+import ../helpers { open_on_year, ranking, save, text, wait_for_the_year, worths, year_totals }
+
+with test_tabs
+
+const working = "Working out the year…"
+
+test "on switching to Year, no figure of the week stands in for the year's" {
+  tab = open_tab("/")
+  tab.click("Coins first")
+  tab.click("Year")
+  expect ranking(tab)
+    == ["…, The bank's bag, R$ 200, …, …, …", "…, A bit of everything, R$ 200, …, …, …"]
+  expect text(tab, ".standings .title .working") == working and text(tab, ".outlook") == working
+}
+
+test "no rank is promised until every saved mix's year is known" {
+  tab = open_tab("/")
+  tab.click("Coins first")
+  wait_for_the_year(tab)
+  tab.click("Year")
+  expect text(tab, ".outlook") == working
+  wait_for_the_year(tab)
+  expect text(tab, ".outlook") == "With 209 calls and 2829 fistfuls in the year, it would rank #1."
+  tab.click("Even split")
+  tab.type("50c rolls", "3")
+  expect text(tab, ".outlook") == working
+}
+
+test "mixes can be saved, loaded and deleted while the year is worked out" {
+  tab = open_on_year()
+  tab.click("Coins first")
+  coins = worths(tab)
+  save(tab, "Coins")
+  expect text(tab, ".outlook") == "The drawer's mix is saved as “Coins”."
+  tab.click("Load The bank's bag")
+  tab.click("Delete A bit of everything")
+  expect ranking(tab) == ["…, The bank's bag, R$ 200, 3, 818, 1063", "…, Coins, R$ 200, …, …, …"]
+  tab.click("Load Coins")
+  expect worths(tab) == coins
+  tab.click("Delete Coins")
+  expect ranking(tab) == ["1, The bank's bag, R$ 200, 3, 818, 1063"]
+  expect year_totals(tab) == "209 | 2829 | 278"
+}
+
+test "a mix that's put back has its year again" {
+  tab = open_on_year()
+  before = ranking(tab)
+  tab.click("Delete A bit of everything")
+  tab.click("Coins first")
+  wait_for_the_year(tab)
+  tab.click("Put it back")
+  wait_for_the_year(tab)
+  expect ranking(tab) == before
+}
+
+test "the year follows what another tab does while it's worked out" {
+  (tab, other) = (open_on_year(), open_tab("/"))
+  tab.type("50c rolls", "3")
+  other.click("Coins first")
+  save(other, "Coins")
+  for shown in [tab, other] {
+    expect year_totals(shown) == "209 | 2829 | 278"
+    expect ranking(shown)[0] == "1, Coins, R$ 200, 0, 209, 2829"
+  }
+}

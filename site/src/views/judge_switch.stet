@@ -1,0 +1,19 @@
+import ../state/judging { Span }
+
+pub view JudgeSwitch() {
+  <fieldset>
+    <legend>"Judge by"</legend>
+    for span in Span.all {
+      <label>
+        <input
+          type="radio"
+          name="judge-by"
+          checked={span == judging.span}
+          on.change={judging.judge_by(span)}
+        />
+        {span.label}
+      </label>
+    }
+    <small>"For the ranking and “Find a better mix”"</small>
+  </fieldset>
+}
