@@ -3,6 +3,7 @@ import widgets/toasts
 import widgets/tooltips
 import ./views/day { DayPanel }
 import ./views/drawer { Drawer }
+import ./views/judge_switch { JudgeSwitch }
 import ./views/standings { Standings }
 import ./views/year { YearPanel }
 
@@ -20,6 +21,7 @@ view Page() {
     <Drawer/>
     <DayPanel/>
     <YearPanel/>
+    <JudgeSwitch/>
     <Standings/>
     <toasts.ToastList/>
     <tooltips.Tooltips/>

@@ -86,7 +86,7 @@ pub fn shown_day(tab: BrowserTab) -> Text {
 // Each row's rank, name, float, calls on the day, calls in the week or the year, and fistfuls.
 pub fn ranking(tab: BrowserTab) -> List<Text> {
   var lines = List<Text>()
-  for cells in tab.texts(css("tr:has(.place) :is(td, th):not(:has(.miniature, .buttons))"))
+  for cells in tab.texts(css("tr:has(.place) :is(td, th):not(:has(.miniature, .lead, .buttons))"))
       .chunks(6) {
     lines.push(cells.join(", "))
   }

@@ -57,6 +57,34 @@ pub fn Year.clear_days(self) -> Int {
   @weeks.sum(week => week.daily_calls.count(calls => calls == 0))
 }
 
+// In how many weeks one mix has fewer calls than another, the same, and more.
+pub data Lead { fewer: Int = 0, same: Int = 0, more: Int = 0 }
+
+pub fn Year.lead_over(self, other: Year) -> Lead {
+  spec gaps =
+    range_list(0, 52).map(at => @weeks[at].daily_calls.sum() - other.weeks[at].daily_calls.sum())
+  claim result.fewer == gaps.count(gap => gap < 0)
+  claim result.same == gaps.count(gap => gap == 0)
+  claim result.more == gaps.count(gap => gap > 0)
+
+  // Every week is counted once.
+  claim result.fewer + result.same + result.more == 52
+
+  var lead = Lead {}
+  for at in 0..52 {
+    (own, others) = (@weeks[at].calls(), other.weeks[at].calls())
+    if own < others {
+      lead.fewer += 1
+    } else if own == others {
+      lead.same += 1
+    } else {
+      lead.more += 1
+    }
+  }
+
+  lead
+}
+
 pub data WorstDay { week: WeekNumber, day: Day, calls: Int }
 
 // Of the year's first `days` days, none has more calls than this one, and every earlier one has

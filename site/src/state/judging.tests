@@ -61,6 +61,22 @@ test "the mix that's found for one week loses over the year" {
     "3, A bit of everything, R$ 200, 0, 378, 3543",
     "4, The bank's bag, R$ 200, 3, 818, 1063",
   ]
+
+  leads: List<Text> = [
+    "0 fewer, 52 same, 0 more",
+    "1 fewer, 9 same, 42 more",
+    "1 fewer, 2 same, 49 more",
+    "0 fewer, 0 same, 52 more",
+  ]
+
+  expect tab.texts(css(".lead")) == leads
+  tab.click("Next week")
+  expect tab.texts(css(".lead")) == leads
+  tab.reload()
+  wait_for_the_year(tab)
+  expect tab.texts(css(".lead")) == leads
+  tab.click("Week")
+  expect tab.count(css(".lead")) == 0
 }
 
 test "on Year, only the day's column follows the week and the day" {
@@ -94,4 +110,6 @@ test "on Year, a quick drag ends with the figures and the rank of its last stop"
   drag(tab, "50c rolls", [6, 3])
   expect year_totals(tab).starts_with("651 | 1230 | ")
   expect text(tab, ".outlook") == "With 651 calls and 1230 fistfuls in the year, it would rank #2."
+  expect names(tab) == "A bit of everything | The bank's bag"
+  expect tab.texts(css(".lead"))[1] == "3 fewer, 6 same, 43 more"
 }

@@ -27,6 +27,15 @@ test "no rank is promised until every saved mix's year is known" {
   expect text(tab, ".outlook") == working
 }
 
+test "no row is compared with a mix that has left the drawer" {
+  tab = open_on_year()
+  expect text(tab, ".lead").ends_with("0 fewer, 52 same, 0 more")
+  tab.click("Coins first")
+  expect text(tab, ".lead") == "Working out… | Working out…"
+  wait_for_the_year(tab)
+  expect text(tab, ".lead") == "1 fewer, 2 same, 49 more | 0 fewer, 0 same, 52 more"
+}
+
 test "mixes can be saved, loaded and deleted while the year is worked out" {
   tab = open_on_year()
   tab.click("Coins first")

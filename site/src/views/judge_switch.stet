@@ -1,8 +1,8 @@
 import ../state/judging { Span }
 
 pub view JudgeSwitch() {
-  <fieldset>
-    <legend>"Judge by"</legend>
+  <div class="judge" role="radiogroup" aria-label="Judge by">
+    <strong>"Judge by"</strong>
     for span in Span.all {
       <label>
         <input
@@ -15,5 +15,5 @@ pub view JudgeSwitch() {
       </label>
     }
     <small>"For the ranking and “Find a better mix”"</small>
-  </fieldset>
+  </div>
 }

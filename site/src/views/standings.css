@@ -1,6 +1,6 @@
 .standings { grid-column: 1 / -1 }
 
-header { display: flex; flex-wrap: wrap; justify-content: space-between; gap: 0.8rem 2rem; margin-bottom: 0.8rem }
+header { display: flex; flex-wrap: wrap; align-items: start; justify-content: space-between; gap: 0.8rem 2rem; margin-bottom: 0.8rem }
 hgroup { flex: 0 1 34rem }
 hgroup p { margin: 0; color: var(--muted-foreground); font-size: 0.8rem }
 .title { display: flex; flex-wrap: wrap; align-items: center; gap: 0 0.8rem }
@@ -29,6 +29,10 @@ h2 { margin: 0; font: 700 1.55rem / 1.2 var(--font-heading) }
 .slot.money-note_2 { margin-left: 0.4rem }
 .unused { background: var(--paper); color: var(--muted-foreground) }
 
+/* It has its room whatever it shows, so that the table stays put during a drag. */
+.lead { display: inline-block; min-width: 11.5rem }
+.lead span { white-space: nowrap }
+
 .buttons { display: inline-flex; align-items: center; gap: 0.3rem }
 .load { width: 4.6rem; white-space: nowrap }
 
@@ -40,4 +44,19 @@ h2 { margin: 0; font: 700 1.55rem / 1.2 var(--font-heading) }
 /* A tablet is too narrow for the miniatures, and too wide for the table to become cards. */
 @media (40rem < width < 60rem) {
   .standings :global(tr > :nth-child(3)) { display: none }
+}
+
+/* On Year there's one more column, so the others give up some room. */
+.by-year .miniature { display: inline-grid; grid-template-columns: repeat(5, auto) }
+.by-year .slot.money-note_2 { margin-left: 0 }
+.by-year :global(thead *) { white-space: normal }
+
+@media (48rem <= width < 80rem) {
+  .by-year :global(:is(td, th)) { padding-inline: 0.3rem }
+  .by-year :global(tr > :nth-child(8)) { padding-left: 1.2rem }
+  .lead { display: inline-grid; align-content: center; min-width: 6rem; height: 3.6em; line-height: 1.2; vertical-align: middle }
+}
+
+@media (40rem < width < 66rem) {
+  .by-year :global(tr > :nth-child(3)) { display: none }
 }

@@ -9,7 +9,6 @@ import ../state/saved
 import ../state/shop
 import ../state/till
 import ../state/years
-import ./judge_switch { JudgeSwitch }
 import ./save_form { SaveForm }
 import ./working { Working, figure_text }
 
@@ -51,13 +50,14 @@ live columns = [
   column("day_calls", "{shop.day.short_label()} calls"),
   column("calls", "{judging.span.label}'s calls"),
   column("fistfuls", if judging.is_by_year { "Year's fistfuls" } else { "Fistfuls" }),
+  column("lead", "Weeks against the drawer", hidden: not judging.is_by_year, has_data: false),
   data_table.actions_column("Actions", width: 150),
 ]
 
 pub view Standings() {
   live table = data_table.table(@rows, row => row.name, @columns, default_sort: "place")
 
-  <section class="panel standings" aria-label="Saved mixes">
+  <section class="panel standings" class.by-year={judging.is_by_year} aria-label="Saved mixes">
     <header>
       <hgroup>
         <div class="title">
@@ -67,14 +67,14 @@ pub view Standings() {
         <p>
           if judging.is_by_year {
             "Each one meets the same customers, those of all 52 weeks, and the fewest calls in the year wins. "
-            "Ties go to the fewest fistfuls in the year: change in more than {handful} pieces."
+            "Ties go to the fewest fistfuls in the year: change in more than {handful} pieces. "
+            "Each row also counts the weeks with fewer, the same and more calls than the drawer's mix."
           } else {
             "Each one meets the same customers, those of week {shop.week_number}, and the fewest calls wins. "
             "Ties go to the fewest fistfuls: change in more than {handful} pieces."
           }
         </p>
       </hgroup>
-      <JudgeSwitch/>
       <SaveForm/>
     </header>
     if saved.is_unreadable {
@@ -99,6 +99,7 @@ pub view Standings() {
           "day_calls" => "{figure_text(row.day_calls)}"
           "calls" => <strong>{figure_text(row.calls)}</strong>
           "fistfuls" => "{figure_text(row.fistfuls)}"
+          "lead" => <Lead mix={mix}/>
           "actions" => <Actions name={row.name} mix={mix}/>
           else => "{@table.cell_text(row, field)}"
         }
@@ -116,6 +117,19 @@ view Split(mix: Mix) {
         <b>"{mix.packs_of(kind)}"</b>
         <small>{kind.label}</small>
       </span>
+    }
+  </span>
+}
+
+view Lead(mix: Mix) {
+  <span class="lead">
+    if years.of(mix) is some(year) and years.of_drawer is some(drawers) {
+      lead = year.lead_over(drawers)
+      <span>"{lead.fewer} fewer,"</span>" "
+      <span>"{lead.same} same,"</span>" "
+      <span>"{lead.more} more"</span>
+    } else {
+      "Working out…"
     }
   </span>
 }
