@@ -4,6 +4,7 @@ import ./customers { Purchase }
 import ./mix { Mix, compartments }
 import ./money { Denomination }
 import ./ranking { Score, is_better }
+import ./year { Year }
 
 // Large swaps come first, since they get furthest.
 const swap_worths = [10_000, 5_000, 4_000, 2_000, 1_000, 500, 200]
@@ -38,47 +39,63 @@ claim every reais in [100, 50, 40, 20, 10, 5, 2] {
   }
 }
 
+// What a search judges its mixes by. It's a trait, and not a variant, so that the week's search
+// doesn't need the year's Wasm.
+pub trait Judge { score(self, mix: Mix) -> Score }
+
+pub data OneWeek { purchases: List<List<Purchase>> }
+
+pub OneWeek is Judge {
+  fn score(self, mix: Mix) -> Score { Score.of(mix, @purchases) }
+}
+
+pub data WholeYear {}
+
+pub WholeYear is Judge {
+  fn score(self, mix: Mix) -> Score { Year.of(mix).score() }
+}
+
 // The work comes in steps, so that the page can draw between them.
-pub type Tuner {
+pub type Tuner<J: Judge> {
   pub readonly best: Mix,
   pub readonly score: Score,
   locked: List<Denomination>,
-  week: List<List<Purchase>>,
+  judge: J,
   tried: Size = 0,
   misses_in_a_row: Size = 0,
 }
   // The score is always that of the best mix.
-  claim @score == Score.of(@best, @week)
+  claim @score == @judge.score(@best)
   // The swaps that have been tried since the last one that helped don't help this mix.
   claim @misses_in_a_row <= @tried
   claim every turn in @tried - @misses_in_a_row..@tried {
-    not helps(swaps[turn % swaps.size], @best, @locked, @week)
+    not helps(swaps[turn % swaps.size], @best, @locked, @judge)
   }
 
-spec fn helps(swap: Swap, mix: Mix, locked: [Denomination], week: [List<Purchase>]) -> Bool {
+spec fn helps<J: Judge>(swap: Swap, mix: Mix, locked: [Denomination], judge: J) -> Bool {
   not locked.has(swap.from)
     and not locked.has(swap.to)
     and mix.with_swap(swap.from, swap.to, swap.worth) is some(swapped)
-    and is_better(Score.of(swapped, week), Score.of(mix, week))
+    and is_better(judge.score(swapped), judge.score(mix))
 }
 
-pub fn Tuner.new(start: Mix, locked: [Denomination], week: [List<Purchase>]) -> Tuner {
-  claim result.best == start and result.locked == locked and result.week == week
+pub fn Tuner.new(start: Mix, locked: [Denomination], take judge: J) -> Tuner<J> {
+  claim result.best == start and result.locked == locked and identical(result.judge, judge)
 
-  Tuner { best: start, score: Score.of(start, week), locked, week }
+  Tuner { best: start, score: judge.score(start), locked, judge }
 }
 
 pub fn Tuner.is_done(self) -> Bool {
   // It only ends when no swap helps.
   claim if result {
-    every swap in swaps { not helps(swap, @best, @locked, @week) }
+    every swap in swaps { not helps(swap, @best, @locked, @judge) }
   }
 
   // Each swap had its turn among the last `swaps.size`.
   prove every at in 0..swaps.size {
-    if @misses_in_a_row >= swaps.size { not helps(swaps[at], @best, @locked, @week) }
+    if @misses_in_a_row >= swaps.size { not helps(swaps[at], @best, @locked, @judge) }
   } by {
-    prove not helps(swaps[last_turn_of(at, @tried) % swaps.size], @best, @locked, @week)
+    prove not helps(swaps[last_turn_of(at, @tried) % swaps.size], @best, @locked, @judge)
   }
 
   @misses_in_a_row >= swaps.size
@@ -95,7 +112,7 @@ spec fn last_turn_of(at: Int, tried: Int) -> Int {
 pub fn Tuner.step(edit self) {
   claim @best.amount == old @best.amount
   claim every kind in @locked { @best.packs_of(kind) == old @best.packs_of(kind) }
-  claim @locked == old @locked and @week == old @week
+  claim @locked == old @locked and identical(@judge, old @judge)
 
   // It either finds a mix that's strictly better, or keeps its mix and comes a step nearer its end.
   claim is_better(@score, old @score)
@@ -107,6 +124,6 @@ pub fn Tuner.step(edit self) {
   if @locked.has(swap.from) or @locked.has(swap.to) { return }
 
   candidate = @best.with_swap(swap.from, swap.to, swap.worth) else return
-  score = Score.of(candidate, @week)
+  score = @judge.score(candidate)
   if score.beats(@score) { (@best, @score, @misses_in_a_row) = (candidate, score, 0) }
 }

@@ -2,7 +2,7 @@ import ./mix { Preset }
 import ./money { Cash }
 
 fn tuned(start: Mix, locked: [Denomination], day: List<Purchase>) -> Mix {
-  var tuner = Tuner(start, locked, [day])
+  var tuner = Tuner(start, locked, OneWeek { purchases: [day] })
   while not tuner.is_done() { tuner.step() }
   tuner.best
 }

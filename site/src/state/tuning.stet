@@ -1,7 +1,7 @@
 // Runs the tuner a little at a time, and moves the sliders as it finds better mixes.
 import widgets/toasts
 import ../rules/ranking { Score }
-import ../rules/tuner { Tuner }
+import ../rules/tuner { OneWeek, Tuner }
 import ./shop
 import ./till
 
@@ -13,7 +13,7 @@ pub action improve() {
   // A press whose release was never heard mustn't hold up the search.
   till.release_all()
 
-  var tuner = Tuner(till.mix, till.locked, shop.purchases)
+  var tuner = Tuner(till.mix, till.locked, OneWeek { purchases: shop.purchases })
   (start, first_score, locked, week) = (till.mix, tuner.score, till.locked, shop.week_number)
   while not tuner.is_done() {
     _ = await Window.next_frame()
