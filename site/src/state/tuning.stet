@@ -1,7 +1,11 @@
 // Runs the tuner a little at a time, and moves the sliders as it finds better mixes.
+import worker
 import widgets/toasts
+import ../rules/mix { Mix }
+import ../rules/money { Denomination }
 import ../rules/ranking { Score }
-import ../rules/tuner { OneWeek, Tuner }
+import ../rules/tuner { OneWeek, Tuner, WholeYear }
+import ./judging { Span }
 import ./shop
 import ./till
 
@@ -13,29 +17,76 @@ pub action improve() {
   // A press whose release was never heard mustn't hold up the search.
   till.release_all()
 
+  if judging.is_by_year { await improve_the_year() } else { await improve_the_week() }
+}
+
+task stop_when_the_switch_moves {
+  restart on judging.span
+
+  improve.stop()
+}
+
+fn improve_the_week() {
   var tuner = Tuner(till.mix, till.locked, OneWeek { purchases: shop.purchases })
   (start, first_score, locked, week) = (till.mix, tuner.score, till.locked, shop.week_number)
   while not tuner.is_done() {
     _ = await Window.next_frame()
-
-    // Whatever the person does meanwhile wins.
-    if till.mix != tuner.best or till.locked != locked or shop.week_number != week { return }
+    if is_overruled(tuner.best, locked) or shop.week_number != week { return }
 
     // It waits while a slider is held, so that Undo can give back the drawer from before the drag.
     if till.is_held { continue }
 
     for _ in 0..swaps_a_frame { tuner.step() }
-    if tuner.best != till.mix { till.adjust(tuner.best, is_new_step: till.mix == start) }
+    put_in_drawer(tuner.best, start)
   }
 
-  toasts.show(outcome(first_score, tuner.score), duration: 8s)
+  toasts.show(outcome(:week, first_score, tuner.score), duration: 8s)
 }
 
-fn outcome(before: Score, after: Score) -> Text {
+// One swap takes several frames to judge, so each is tried in a worker.
+fn improve_the_year() {
+  (start, locked) = (till.mix, till.locked)
+  var tuner = await worker.run(() => Tuner(start, locked, WholeYear {})) else return give_up()
+  first_score = tuner.score
+  while not tuner.is_done() {
+    before = tuner
+    tuner = await worker.run(() => stepped(before)) else return give_up()
+
+    // A slider may have been grabbed, or the drawer changed, while the worker was busy.
+    await until not till.is_held or is_overruled(before.best, locked)
+    if is_overruled(before.best, locked) { return }
+    put_in_drawer(tuner.best, start)
+  }
+
+  toasts.show(outcome(:year, first_score, tuner.score), duration: 8s)
+}
+
+fn stepped(take tuner: Tuner<WholeYear>) -> Tuner<WholeYear> {
+  tuner.step()
+  tuner
+}
+
+// Whatever the person does meanwhile wins.
+fn is_overruled(left: Mix, locked: [Denomination]) -> Bool {
+  till.mix != left or till.locked != locked
+}
+
+// A whole search is one step to undo.
+fn put_in_drawer(best: Mix, start: Mix) {
+  if best != till.mix { till.adjust(best, is_new_step: till.mix == start) }
+}
+
+fn give_up() {
+  toasts.show("The search needs a file that didn't load. Try again.", duration: 8s)
+}
+
+fn outcome(span: Span, before: Score, after: Score) -> Text {
   if after.calls() < before.calls() {
-    "The week's calls fell from {before.calls()} to {after.calls()}. Will it hold up in another week?"
+    doubt = if span == :week { " Will it hold up in another week?" } else { "" }
+    "The {span.name}'s calls fell from {before.calls()} to {after.calls()}.{doubt}"
   } else if after.beats(before) {
-    "The calls are the same, but fistfuls of change fell from {before.fistfuls} to {after.fistfuls}."
+    calls = if span == :week { "The calls" } else { "The year's calls" }
+    "{calls} are the same, but fistfuls of change fell from {before.fistfuls} to {after.fistfuls}."
   } else {
     "None of the swaps that were tried did better."
   }

@@ -1,5 +1,8 @@
 import test_tabs { BrowserTab, becomes_true, css, open_tab, wait }
-import ../helpers { from_the_bank, grab, lock, point_at_stop, set_amount, text, week_calls, worths }
+import ../helpers {
+  from_the_bank, grab, lock, open_on_year, point_at_stop, set_amount, show_day, text, week_calls,
+  worths, year_totals,
+}
 
 with test_tabs
 
@@ -49,15 +52,19 @@ test "it says so when it finds nothing" {
 
 test "it says so when only the fistfuls fell" {
   before = Score { daily_calls: [1, 0], fistfuls: 9 }
-  expect outcome(before, Score { daily_calls: [0, 1], fistfuls: 4 })
+  after = Score { daily_calls: [0, 1], fistfuls: 4 }
+  expect outcome(:week, before, after)
     == "The calls are the same, but fistfuls of change fell from 9 to 4."
+  expect outcome(:year, before, after)
+    == "The year's calls are the same, but fistfuls of change fell from 9 to 4."
 }
 
 test "it gives way to whatever is done meanwhile" {
+  set_time_limit(120s)
   tab = open_tab("/")
   tab.click("Find a better mix")
   expect becomes_true(5s, () => worths(tab) != from_the_bank)
-  tab.click(each("Stop looking", "Undo", "Even split", "Lock R$ 2", "Next week"))
+  tab.click(each("Stop looking", "Undo", "Even split", "Lock R$ 2", "Next week", "Year"))
   stopped_at = worths(tab)
   wait(500ms)
   expect worths(tab) == stopped_at and tab.is_visible("Find a better mix")
@@ -105,4 +112,98 @@ test "it isn't held up by a press on a locked slider" {
   tab.pointer_down()
   at_the_press = worths(tab)
   expect becomes_true(5s, () => worths(tab) != at_the_press)
+}
+
+const looking = "Looking for a mix that's better over the whole year…"
+
+test "on Year, it goes on through other weeks and days, down to 207 calls, as one step" {
+  set_time_limit(4m)
+  tab = open_on_year()
+  tab.click("Find a better mix")
+  expect becomes_true(5s, () => worths(tab) != from_the_bank)
+  tab.click("Next week")
+  show_day(tab, :friday)
+  wait(100ms)
+  expect text(tab, ".hint") == looking
+  expect becomes_true(1m, () => tab.is_visible("Find a better mix"))
+  expect tab.is_visible("The year's calls fell from 818 to 207.") and text(tab, ".hint") != looking
+  expect year_totals(tab).starts_with("207 | 1564 | ")
+  expect worths(tab) == [90, 15, 0, 0, 0, 5, 10, 30, 30, 20]
+  tab.click("Undo")
+  expect worths(tab) == from_the_bank and tab.is_disabled("Undo")
+}
+
+test "on Year, it keeps the locks" {
+  set_time_limit(4m)
+  tab = open_on_year()
+  lock(tab, ["R$ 50"])
+  run_to_the_end(tab)
+  expect year_totals(tab).starts_with("338 | 2488 | ")
+  expect worths(tab)[4] == 50 and tab.is_disabled("R$ 50 notes")
+}
+
+test "on Year, it says so when it finds nothing" {
+  tab = open_on_year()
+  set_amount(tab, "1")
+  run_to_the_end(tab)
+  expect tab.is_visible("None of the swaps that were tried did better.")
+}
+
+// Returns once the year's search has changed the drawer.
+fn open_in_mid_search() -> BrowserTab {
+  tab = open_on_year()
+  tab.click("Find a better mix")
+  expect becomes_true(5s, () => worths(tab) != from_the_bank)
+  tab
+}
+
+test "the switch or the button stops the year's search, which leaves a better mix and its figures" {
+  set_time_limit(120s)
+  tab = open_in_mid_search()
+  stopped_at = worths(tab)
+  control = each("Week", "Stop looking")
+  tab.click(control)
+  wait(2s)
+  expect worths(tab) == stopped_at and tab.is_visible("Find a better mix")
+
+  totals = year_totals(tab)
+  expect (text(tab, ".totals > :first-child dd").to_int() else 818) < 818
+  expect year_totals(open_tab("/")) == totals
+  tab.click("Undo")
+  expect worths(tab) == from_the_bank and tab.is_disabled("Undo")
+  expect tab.is_checked("Week") == (control == "Week")
+}
+
+test "the year's search gives way to whatever is done while a swap is tried" {
+  set_time_limit(120s)
+  tab = open_in_mid_search()
+  match each("Undo", "Even split", "Lock R$ 2", "there and back", "another tab") {
+    "there and back" => for span in ["Week", "Year"] { tab.click(span) }
+    "another tab" => tab.store(:local, "judge_by", `"week"`)
+    button => tab.click(button)
+  }
+
+  stopped_at = worths(tab)
+  wait(2s)
+  expect worths(tab) == stopped_at and tab.is_visible("Find a better mix")
+}
+
+test "the year's search waits while a slider is held, and stops only if it's moved" {
+  set_time_limit(120s)
+  tab = open_in_mid_search()
+  tab.fire_event("5c rolls", "pointerdown")
+  at_the_press = worths(tab)
+  wait(3s)
+  expect worths(tab) == at_the_press
+  if each(true, false) {
+    tab.fire_event("5c rolls", "pointerup")
+    expect becomes_true(5s, () => worths(tab) != at_the_press)
+  } else {
+    tab.type("5c rolls", "12")
+    tab.fire_event("5c rolls", "pointerup")
+    wait(2s)
+    expect tab.value("5c rolls") == "12" and tab.is_visible("Find a better mix")
+    tab.click("Undo")
+    expect worths(tab) == at_the_press
+  }
 }

@@ -64,6 +64,7 @@ h2 {
 .keys button:enabled:hover { filter: brightness(1.15) }
 
 .hint { margin: 0 0.2rem; color: #b4beb9; font-size: 0.8rem }
+.hint .spinner { width: 1em; height: 1em; margin-right: 0.4em; vertical-align: -0.15em }
 .refusal { color: var(--yellow) }
 
 /* If the drawer grew with the panel beside it, a slider could move under the pointer. */

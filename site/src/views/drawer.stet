@@ -1,6 +1,7 @@
 import icons { Icon }
 import ../rules/mix { Preset, compartments }
 import ../rules/money { Denomination, reais_text }
+import ../state/judging
 import ../state/shop
 import ../state/till
 import ../state/tuning
@@ -22,6 +23,9 @@ pub view Drawer() {
     <p class="hint" class.refusal={not till.refusal.is_empty()} role="status">
       if not till.refusal.is_empty() {
         {till.refusal}
+      } else if tuning.improve.running and judging.is_by_year {
+        <span class="spinner" aria-hidden="true"></span>
+        "Looking for a mix that's better over the whole year…"
       } else if till.is_unreadable {
         <strong>"The drawer that was kept in this browser couldn't be read."</strong>
       } else {
