@@ -102,6 +102,15 @@ pub fn rank(mixes: [SavedMix], week: [List<Purchase>]) -> List<Standing> {
 }
 
 pub fn best_first(standings: [Standing]) -> List<Standing> {
+  claim is_permutation(result, standings) and is_in_order(result)
+  claim every later in 0..result.size {
+    every earlier in 0..later {
+      if is_tie(result[earlier].score, result[later].score) {
+        appears_before(standings, result[earlier], result[later])
+      }
+    }
+  }
+
   standings.sorted_by(standing => (standing.score.calls(), standing.score.fistfuls))
 }
 

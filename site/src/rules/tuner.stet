@@ -46,13 +46,26 @@ pub trait Judge { score(self, mix: Mix) -> Score }
 pub data OneWeek { purchases: List<List<Purchase>> }
 
 pub OneWeek is Judge {
-  fn score(self, mix: Mix) -> Score { Score.of(mix, @purchases) }
+  fn score(self, mix: Mix) -> Score {
+    claim result == Score.of(mix, @purchases)
+
+    Score.of(mix, @purchases)
+  }
 }
 
 pub data WholeYear {}
 
 pub WholeYear is Judge {
-  fn score(self, mix: Mix) -> Score { Year.of(mix).score() }
+  fn score(self, mix: Mix) -> Score {
+    // It has the calls and the fistfuls of that mix's 52 weeks.
+    claim any year: Year {
+      year.mix == mix
+        and result.daily_calls.sum() == year.weeks.sum(week => week.daily_calls.sum())
+        and result.fistfuls == year.weeks.sum(week => week.fistfuls)
+    }
+
+    Year.of(mix).score()
+  }
 }
 
 // The work comes in steps, so that the page can draw between them.
@@ -117,6 +130,9 @@ pub fn Tuner.step(edit self) {
   // It either finds a mix that's strictly better, or keeps its mix and comes a step nearer its end.
   claim is_better(@score, old @score)
     or (@best == old @best and @misses_in_a_row == old @misses_in_a_row + 1)
+
+  // It never leaves a mix that's worse than the one it had.
+  claim not is_better(@judge.score(old @best), @judge.score(@best))
 
   swap = swaps[@tried % swaps.size]
   @tried += 1

@@ -19,7 +19,7 @@ pub fn Year.of(mix: Mix) -> Year {
 
 // Looks a mix up among the years that have been worked out.
 pub fn year_of(mix: Mix, known: [Year]) -> Year? {
-  claim if result is some(year) { year.mix == mix }
+  claim if result is some(year) { year.mix == mix and known.has(year) }
   claim (result is none) == every year in known { year.mix != mix }
 
   known.first_where(year => year.mix == mix)
@@ -105,6 +105,7 @@ spec fn Year.is_worst_of(self, days: Int, found: WorstDay?) -> Bool {
 }
 
 pub fn Year.worst_day(self) -> WorstDay? {
+  // It's the day with the most calls, and the earliest of those that tie.
   claim @is_worst_of(364, result)
   claim if result is some(worst) {
     worst.calls > 0 and worst.calls == @weeks[worst.week - 1].daily_calls[Int(worst.day)]
@@ -126,12 +127,8 @@ pub fn Year.worst_day(self) -> WorstDay? {
 // Ranks the mixes whose years have been worked out, best first.
 pub fn rank_by_year(mixes: [SavedMix], known: [Year]) -> List<Standing> {
   // Each of them is there once, with the score of its own year.
-  claim is_permutation(
-    result,
-    mixes
-      .filter(saved => year_of(saved.mix, known) is not none)
-      .map(saved => Standing { saved, score: Year.of(saved.mix).score() }),
-  )
+  claim is_permutation(result.map(it => it.saved), mixes.filter(it => is_known(it.mix, known)))
+  claim every standing in result { has_own_score(standing, known) }
 
   // No mix is listed below one that it beats over the year.
   claim is_in_order(result)
@@ -145,8 +142,35 @@ pub fn rank_by_year(mixes: [SavedMix], known: [Year]) -> List<Standing> {
     }
   }
 
-  best_first(mixes.filter_map(saved => Standing {
-    saved,
-    score: (try year_of(saved.mix, known)).score(),
-  }))
+  var standings = List<Standing>()
+  for at, saved in mixes {
+    invariant standings.map(it => it.saved) == mixes[..at].filter(it => is_known(it.mix, known))
+    invariant every standing in standings {
+      has_own_score(standing, known) and any from in 0..at { mixes[from] == standing.saved }
+    }
+
+    invariant every later in 0..standings.size {
+      every earlier in 0..later {
+        appears_before(mixes, standings[earlier].saved, standings[later].saved)
+      }
+    }
+
+    if year_of(saved.mix, known) is some(year) {
+      standings.push(Standing { saved, score: year.score() })
+    }
+  }
+
+  best_first(standings)
+}
+
+spec fn is_known(mix: Mix, known: [Year]) -> Bool {
+  any year in known { year.mix == mix }
+}
+
+spec fn has_own_score(standing: Standing, known: [Year]) -> Bool {
+  any year in known {
+    year.mix == standing.saved.mix
+      and standing.score.daily_calls.sum() == year.weeks.sum(week => week.daily_calls.sum())
+      and standing.score.fistfuls == year.weeks.sum(week => week.fistfuls)
+  }
 }
