@@ -113,6 +113,7 @@ pub fn Year.worst_day(self) -> WorstDay? {
 
   var worst: WorstDay? = none
   for at in 0..364 {
+    // The worst so far is one of the days that have been passed.
     invariant @is_worst_of(at, worst)
     invariant if worst is some(found) { (found.week - 1) * 7 + Int(found.day) < at }
 
