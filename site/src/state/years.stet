@@ -1,7 +1,7 @@
 // Works out how mixes do over the year. That's done in workers, so the figures come a moment late.
 import worker
 import ../rules/mix { Mix }
-import ../rules/year { Year, rank_by_year, year_of }
+import ../rules/year { Lead, Year, rank_by_year, year_of }
 import ./judging
 import ./saved
 import ./till
@@ -20,6 +20,9 @@ pub live of_drawer = of(till.mix)
 pub live standings = rank_by_year(saved.mixes, @known)
 
 pub fn of(mix: Mix) -> Year? { year_of(mix, @known) }
+
+// How a mix's weeks compare with the drawer's.
+pub fn lead_of(mix: Mix) -> Lead? { (try of(mix)).lead_over(try @of_drawer) }
 
 task work_out_the_drawer {
   restart on till.mix

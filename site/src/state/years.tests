@@ -31,7 +31,7 @@ test "no row is compared with a mix that has left the drawer" {
   tab = open_on_year()
   expect text(tab, ".lead").ends_with("0 fewer, 52 same, 0 more")
   tab.click("Coins first")
-  expect text(tab, ".lead") == "Working out… | Working out…"
+  expect text(tab, ".lead") == "… fewer, … same, … more | … fewer, … same, … more"
   wait_for_the_year(tab)
   expect text(tab, ".lead") == "1 fewer, 2 same, 49 more | 0 fewer, 0 same, 52 more"
 }

@@ -121,16 +121,14 @@ view Split(mix: Mix) {
   </span>
 }
 
+// Only its text changes. Adding and removing elements in every row made a drag stutter.
 view Lead(mix: Mix) {
+  live lead = years.lead_of(mix)
+
   <span class="lead">
-    if years.of(mix) is some(year) and years.of_drawer is some(drawers) {
-      lead = year.lead_over(drawers)
-      <span>"{lead.fewer} fewer,"</span>" "
-      <span>"{lead.same} same,"</span>" "
-      <span>"{lead.more} more"</span>
-    } else {
-      "Working out…"
-    }
+    <span>"{figure_text(@lead?.fewer)} fewer, "</span>
+    <span>"{figure_text(@lead?.same)} same, "</span>
+    <span>"{figure_text(@lead?.more)} more"</span>
   </span>
 }
 
