@@ -1,6 +1,6 @@
 # Mixing the Till Float
 
-At a Brazilian cash-and-carry, a till stops whenever its operator has to call for change. This page lets you divide the drawer's opening money, the float, among notes and rolls of coins. It then replays a day's customers to show when the change runs out.
+At a Brazilian cash-and-carry, a till stops whenever its operator has to call for change. This page lets you divide the drawer's opening money, the float, among notes and rolls of coins. It then replays a day's customers to show when the change runs out, and adds up a whole year of such days.
 
 It's written in Stet, and runs in the browser with no server. Stet's pages are experimental, and this one has only been tried in Chromium.
 
@@ -49,14 +49,19 @@ These are proved, in site/src/rules.
 | The operator gives the combination with the most of the largest pieces, and at a call the safe sends just what's described below. | `Sale` |
 | Each day opens with the mix, every customer is served in turn, and each meets the drawer that the last one left. | `Replay`, `replay_week` |
 | A score has the calls in each day's replay of its mix, and the week's fistfuls. | `Score.of` |
-| The ranking has every saved mix once, scored on the same purchases. Fewer calls come first, then fewer fistfuls, then the one that was saved first. | `rank` |
+| A year has the score that its own mix gets in each of the 52 weeks. Looking a mix up never gives another mix's year. | `Year`, `year_of` |
+| The year's calls and fistfuls are the sums of those weeks', and a week's or a day's calls are the ones that it has alone. | `Year.score`, `Year.calls_in`, `Year.calls_on` |
+| The worst day has the most calls, and is the earliest of those that tie. There's none just when no day has a call. | `Year.worst_day` |
+| Comparing two mixes counts each of the 52 weeks once, as having fewer calls, the same or more. | `Year.lead_over` |
+| The week's ranking has every saved mix once, scored on the same purchases. Fewer calls come first, then fewer fistfuls, then the one that was saved first. | `rank` |
+| The year's ranking is in the same order. It has each saved mix whose year has been worked out, once, with that year's calls and fistfuls. | `rank_by_year` |
 | A mix's place is one more than the number that beat it, so two share a place just when they tie. | `place_of`, `places_are_fair` |
-| The search's score is always that of its mix. It only moves to a better mix, and is only done when none of its swaps helps. | `Tuner`, `Tuner.step`, `Tuner.is_done` |
+| The search's score is always that of its mix, over the week or over all 52. It only moves to a mix that's better by that score, and is only done when none of its swaps helps. | `Tuner`, `Tuner.step`, `Tuner.is_done`, `OneWeek`, `WholeYear` |
 | The search has a swap of each of the seven sizes, between any two compartments where that's whole notes or rolls. | `swaps` |
 | Saving adds a mix unless it's there already, and changes no other. Deleting removes just the one that's named. No two share a name. | `Shelf`, `Shelf.add`, `Shelf.remove` |
 | A new mix gets the name that was typed, unless that looks blank or like one that's taken. Its name never looks like another's. | `Shelf.add` |
 
-**Where the proofs stop.** A slide, a new amount and making change are proved to end without a panic, given enough stack and memory. The other rules hold for every call that returns. No proof covers site/src/state or site/src/views, so it's only tested that the page gives these functions the right text, mix, locks and week, and draws what they return.
+**Where the proofs stop.** A slide, a new amount and making change are proved to end without a panic, given enough stack and memory. The other rules hold for every call that returns. No proof covers site/src/state or site/src/views, so it's only tested that the page gives these functions the right text, mix, locks and week, uses the ranking and the search that the switch names, and draws what they return.
 
 **Checked at run time.** What's stored in the browser is checked as it's read, and is set aside if a mix doesn't add up or fit the tray, or if two saved mixes share a name. The page then says so.
 
@@ -65,11 +70,13 @@ These are proved, in site/src/rules.
 - The made-up customers. A checksum in rules/customers.tests pins every purchase of the 52 weeks.
 - The values of the notes and coins, the sizes of the rolls and compartments, and the presets.
 - That the search comes to an end, and that it gives way to you.
+- The year's calls for each day of the week, and its days with no call. Each is a one-line sum over the proved weeks, which its claim only repeats.
+- That the year's figures come at all, and what's shown until they do. How smooth the page stays, and what it says if a worker can't be loaded, were tried by hand.
 - Which names look alike (`as_seen`), and the name that a mix gets in place of one that's blank or taken.
 - "Put it back", dragging, the keys, Undo and storage. That saved mixes outlast a killed browser was tried by hand, and the tests only check where they're kept.
 - The chart's levels, the times of its bells, playback, and all else that the page draws.
 
-rules/plain_till.tests is a slow, plain till that shares no code with the real one. The tests compare it with the replay sale by sale, with the scores that the page tests expect, and with the drawer that the page shows after each customer of four days. If you change a rule of the till, change it there too, and take the page tests' new figures from it. rules/plain_amount.tests does the same job for the float's box.
+rules/plain_till.tests is a slow, plain till that shares no code with the real one. The tests compare it with the replay sale by sale, with the weeks' scores that the page tests expect, with every day of one mix's year, and with the drawer that the page shows after each customer of four days. If you change a rule of the till, change it there too, and take the page tests' new figures from it. Their figures for the year came from the owner. rules/plain_amount.tests does the same job for the float's box.
 
 ## What the brief left open
 
@@ -78,6 +85,9 @@ rules/plain_till.tests is a slow, plain till that shares no code with the real o
 - A slider's moves are worked out from the mix that it started with, until something else changes the drawer, as Undo does. So a later drag back to its first stop puts everything back.
 - A key that's pressed during a drag is part of that drag's step, but after one that moves the slider, the step also ends if the focus leaves. If something else changes the drawer during a drag, such as another tab, the rest of the drag is a new step.
 - The search waits while a slider is held, and stops if the slider is moved.
+- On Year, no rank is shown or promised until every saved mix's year is ready. A mix that's waiting is listed last. If the drawer's mix is already saved, the sentence beside "Save mix" gives its name, as on Week.
+- The bars are scaled to the mix's tallest week. On a narrow screen they're in two or four rows. "Show that day" also scrolls to the day's chart.
+- Tabs share the switch, as they do the drawer, so moving it in one stops a search in another.
 - Of two stops that are as near, a slider takes the lower. A drag that's refused goes back to where it began.
 - Prices are in steps of 5 centavos, since the 1-centavo coin is no longer made.
 - There are 52 made-up weeks, which never change. The till opens with the same mix each morning. Mixes are ranked over a week or the year, since one day is largely luck, and the table can also be sorted by the day that's shown.
@@ -91,4 +101,6 @@ rules/plain_till.tests is a slow, plain till that shares no code with the real o
 
 site/src/rules has the types and plain functions, site/src/state the vars, and site/src/views the markup and its styles. Making change and rebalancing the float are the same search, in rules/search.stet, and rules/proofs has the lemmas that tie it to a mix.
 
-The page uses Stet's look, data table, tabs, toasts, tooltips, icons and undo. It leaves out the dialog, since a deletion can be put back and needs no question, and shortcuts, since the controls already take the keyboard. Stet has no part for charts here, so the chart is SVG.
+The year is worked out in workers, by rules/heavy.stet, which is built as Wasm from the same code that replays a day. In Chromium on a four-core machine, a mix's year takes about 50 ms, 30 saved mixes take a second and a half, and the year's search from the bank's mix takes about 15 seconds. If a worker can't be loaded, the page says so and tries again, and everything on Week still works.
+
+The page uses Stet's look, data table, tabs, toasts, tooltips, icons and undo. It leaves out the dialog, since a deletion can be put back and needs no question, and shortcuts and list_keys, since the controls already take the keyboard. Stet has no part for charts here, so the day's chart is SVG, and the year's bars are radio buttons.
