@@ -101,6 +101,6 @@ rules/plain_till.tests is a slow, plain till that shares no code with the real o
 
 site/src/rules has the types and plain functions, site/src/state the vars, and site/src/views the markup and its styles. Making change and rebalancing the float are the same search, in rules/search.stet, and rules/proofs has the lemmas that tie it to a mix.
 
-The year is worked out in workers, by rules/heavy.stet, which is built as Wasm from the same code that replays a day. In Chromium on a four-core machine, a mix's year takes about 50 ms, 30 saved mixes take a second and a half, and the year's search from the bank's mix takes about 15 seconds. If a worker can't be loaded, the page says so and tries again, and everything on Week still works.
+The year is worked out in workers, by rules/heavy.stet, which is built as Wasm from the same code that replays a day. In Chromium on a four-core machine, a mix's year takes about 50 ms, 30 saved mixes take a second and a half, and the year's search from the bank's mix takes about 15 seconds. If a worker can't be loaded, the page says so. It keeps trying for the figures, the year's search stops, and all that goes by the week still works.
 
 The page uses Stet's look, data table, tabs, toasts, tooltips, icons and undo. It leaves out the dialog, since a deletion can be put back and needs no question, and shortcuts and list_keys, since the controls already take the keyboard. Stet has no part for charts here, so the day's chart is SVG, and the year's bars are radio buttons.
