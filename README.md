@@ -12,13 +12,15 @@ It's written in Stet, and runs in the browser with no server. Stet's pages are e
 ## Using it
 
 - **Drag a note or a coin** in the drawer. The others move to keep the total, mostly the large notes. Lock a compartment to hold it.
-- **Type the float** as whole reais from 1 to 2000, such as "1500", "1.500" or "R$ 1.500,00". From a thousand up, a dot may come before the last three digits. "R$" may come first, with or without a space, and ",00" may come last. Spaces at either end don't count. Anything else leaves the drawer as it was, and is told "Enter whole reais, from 1 to 2000." Nothing is rounded.
+- **Type the float** as whole reais from 1 to 2000, such as "1500", "1.500" or "R$ 1.500,00". From a thousand up, a dot may come before the last three digits. "R$" may come first, with or without a space, and ",00" may come last. Spaces at either end don't count. Anything else leaves the drawer as it was, and is told "Enter whole reais, from 1 to 2000." What you type is never rounded.
+- **A new float scales the mix.** Each unlocked compartment's count is multiplied by the new float and divided by the old one, once the locked money is taken off both. It's rounded to the nearest whole note or roll, with a half going up, and goes no higher than the compartment has room for. If those counts don't total the float, the large notes take up the difference, as they do for a slider. If the unlocked compartments held nothing, the extra goes mostly into large notes.
+- **Try several floats in a row,** and each is worked out from the mix and the float that you had before the first. That lasts until something else changes the drawer or a lock, as Undo does, or the page is reloaded. An entry that's refused doesn't end it. Each entry that changes the drawer is one step for Undo.
 - **Undo** takes back one step at a time. Each drag, from press to release, is a step. Key presses on one slider are one step together, until the focus leaves it or a drag begins. A drag or a run of keys that leaves the drawer as it found it is no step.
 - **Read the day.** Each lane is one denomination's level, and each bell is a call for change. Drag across the chart, or press **Play the day**, to see what each customer hands over and gets back.
 - **Read the year.** The panel below has the drawer's calls in each of the 52 weeks and on each day of the week, its calls and fistfuls in all, and how many of the 364 days have no call. Choose a bar to see that week, on the same day. The worst day is the one with the most calls, and the earliest of those that tie. A year with no calls has none.
 - **Save a mix** to rank it. The fewest calls wins, and ties go to the fewest fistfuls, which are change in more than ten pieces. Mixes are kept in your browser.
 - **Judge by** Week or Year. The ranking, the sentence beside "Save mix" and the search go by the week that's shown, or by all 52. On Year, each row also says in how many weeks that mix has fewer calls than the drawer's, the same, and more. The switch starts on Week and is remembered. It isn't a step for Undo, and never changes the drawer.
-- **Find a better mix** swaps money between compartments until no swap helps. A swap moves R$ 100, 50, 40, 20, 10, 5 or 2 from one unlocked compartment to another, in whole notes and rolls. What it finds needn't be the best mix of all, and on Week it's fitted to that one week. A search is one step for Undo. It stops, and keeps the best mix so far, if you press "Stop looking", change the drawer or a lock, or move the switch. On Week it also stops if you show another week.
+- **Find a better mix** swaps money between compartments until no swap helps. The words beside the button say whether it goes by the week or by the year. A swap moves R$ 100, 50, 40, 20, 10, 5 or 2 from one unlocked compartment to another, in whole notes and rolls. What it finds needn't be the best mix of all, and on Week it's fitted to that one week. A search is one step for Undo. It stops, and keeps the best mix so far, if you press "Stop looking", change the drawer or a lock, or move the switch. On Week it also stops if you show another week.
 
 The year's figures come a moment late. Until they do, the page says that it's working them out, and shows none of an earlier mix's in their place. You can save, load and delete meanwhile.
 
@@ -33,6 +35,8 @@ The owner has settled these:
 - There's an Undo, and no Redo.
 - Every figure for the year is what you'd get by going through the 52 weeks one by one, with the very mix that it's shown for.
 - On Year, no mix ranks below one that it beats over the year, and the search never leaves a mix that's worse over the year.
+- Entering a float never changes a locked compartment.
+- After several floats in a row, entering the one that you began with gives back the very mix that you began with.
 
 These are proved, in site/src/rules.
 
@@ -82,6 +86,8 @@ rules/plain_till.tests is a slow, plain till that shares no code with the real o
 
 - The float is whole reais, from R$ 1 to R$ 2.000. A roll has 20 coins. A compartment opens with at most 12 rolls or 60 notes, and no float has R$ 100 or R$ 200 notes. Those come from customers, and now and then the safe sends hundreds.
 - A typed float may begin with zeros, and the space after "R$" may be a no-break one, as in text that's copied from another page.
+- Scaled and rounded counts often don't total the new float: the bank's mix at R$ 300 comes to R$ 346. The total comes first, so the drawer gets the mix whose 5c rolls are nearest to their scaled count, then the 10c, and so on up. That's 3, 2, 2, 2, 2 rolls and 14, 5, 6, 3, 1 notes, where the scaled notes were 12, 5, 6, 3, 2. Money that a full compartment has no room for is placed in the same way.
+- A row of floats goes on through whatever leaves the drawer and the locks as they are, such as saving the mix, a slide that's refused or a search that finds nothing. It ends with a change in another tab, and with a slider that's moved, even if it's then brought back.
 - A slider's moves are worked out from the mix that it started with, until something else changes the drawer, as Undo does. So a later drag back to its first stop puts everything back.
 - A key that's pressed during a drag is part of that drag's step, but after one that moves the slider, the step also ends if the focus leaves. If something else changes the drawer during a drag, such as another tab, the rest of the drag is a new step.
 - The search waits while a slider is held, and stops if the slider is moved.
