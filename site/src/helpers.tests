@@ -13,6 +13,12 @@ fn reais_in(shown: Str) -> Int {
   shown.replace("R$ ", "").replace(".", "").to_int() else panic("a worth isn't in whole reais")
 }
 
+// The rolls from 5c to R$ 1, and then the notes from R$ 2 to R$ 50.
+pub fn counts(tab: BrowserTab) -> List<Int> {
+  shown = tab.texts(css(".packs")).map(packs => packs.cut(' ').0.to_int() else panic("no count"))
+  shown[5..] + shown[..5]
+}
+
 pub const from_the_bank: List<Int> = [16, 15, 40, 40, 50, 2, 2, 5, 10, 20]
 
 pub fn set_amount(tab: BrowserTab, reais: Str) {

@@ -159,7 +159,31 @@ pub fn Mix.by_shares(amount: Amount, percents: [Int; 10]) -> Mix {
   fit(amount, liked, []) else panic("the tray has room for every amount")
 }
 
-// Returns none if the unlocked compartments can't make up the new amount.
+// Multiplies the packs by `to` and divides by `from`, in a compartment that has this much room.
+fn scale(packs: Packs, from: Int, to: Int, room: Packs) -> Packs {
+  proved require 0 < from <= 200_000 and 0 <= to <= 200_000
+
+  min(room, (2 * packs * to + from) / (2 * from))
+}
+
+// The packs that would keep the unlocked compartments' proportions at a new amount. They're
+// rounded, so they needn't add up to it.
+pub fn Mix.scaled_to(self, amount: Amount, locked: [Denomination]) -> Tray {
+  held = Denomination.all.sum(kind => if locked.has(kind) { @worth_of(kind) } else { 0 })
+  (from, to) = (@amount * 100 - held, amount * 100 - held)
+
+  // There are no proportions to keep, or there's no money to keep them with.
+  if from == 0 or to < 0 { return @packs }
+
+  var scaled = @packs
+  for at, kind in Denomination.all {
+    if not locked.has(kind) { scaled[at] = scale(@packs[at], from, to, kind.room) }
+  }
+
+  scaled
+}
+
+// Scales the mix. Returns none if the unlocked compartments can't make up the new amount.
 pub fn Mix.with_amount(self, amount: Amount, locked: [Denomination]) -> Mix? {
   claim never panics except ["deep recursion"]
   claim terminates
@@ -167,16 +191,17 @@ pub fn Mix.with_amount(self, amount: Amount, locked: [Denomination]) -> Mix? {
     mix.amount == amount and every kind in locked { mix.packs_of(kind) == @packs_of(kind) }
   }
 
-  // It refuses only if no mix would do, and otherwise disturbs the small money as little as it can.
+  // It refuses only if no mix would do, and otherwise has the small money as near to scaled as it
+  // can.
   claim every other: Mix {
     if other.meets(amount, @packs, locked) {
-      result is some(mix) and not is_closer(other.packs, mix.packs, @packs)
+      result is some(mix) and not is_closer(other.packs, mix.packs, @scaled_to(amount, locked))
     }
   }
 
   claim if locked.is_empty() { result is not none }
 
-  fit(amount, @packs, locked)
+  fit(amount, @scaled_to(amount, locked), locked)
 }
 
 // Returns none if the unlocked compartments can't take up the difference.

@@ -47,9 +47,29 @@ test "a slider stops where the unlocked money runs out" {
   expect start.slide(:note_10, 5, 30, all_but([:note_10])) is none
 }
 
-test "a new amount keeps the small money, and is refused if it's less than what's locked" {
-  expect start.with_amount(200, [])?.packs == [3, 1, 1, 1, 1, 10, 6, 5, 3, 0, 0, 0]
+test "a new amount scales the mix, and is refused if it's less than what's locked" {
+  expect start.with_amount(600, [])?.packs == [6, 2, 2, 2, 2, 20, 12, 10, 6, 4, 0, 0]
+  expect start.with_amount(100, [:note_50])?.packs == [0, 0, 0, 0, 0, 0, 0, 0, 0, 2, 0, 0]
   expect start.with_amount(99, [:note_50]) is none
+}
+
+test "when the scaled counts come to too much or too little, the notes take up the difference" {
+  bank = Preset.bank.mix(200)
+  expect bank.scaled_to(300, []) == [3, 2, 2, 2, 2, 12, 5, 6, 3, 2, 0, 0]  // R$ 346
+  expect bank.with_amount(300, [])?.packs == [3, 2, 2, 2, 2, 14, 5, 6, 3, 1, 0, 0]
+  expect bank.scaled_to(250, []) == [3, 1, 1, 1, 1, 10, 4, 5, 3, 1, 0, 0]  // R$ 240
+  expect bank.with_amount(250, [])?.packs == [3, 1, 1, 1, 1, 10, 4, 5, 1, 2, 0, 0]
+}
+
+test "what a full compartment has no room for goes to the large notes" {
+  coins = Preset.coins.mix(200)
+  expect coins.scaled_to(800, []) == [12, 12, 12, 12, 12, 12, 0, 0, 0, 0, 0, 0]  // R$ 480
+  expect coins.with_amount(800, [])?.packs == [12, 12, 12, 12, 12, 12, 0, 0, 1, 6, 0, 0]
+}
+
+test "a lock that was stored twice has its money taken off once" {
+  expect start.with_amount(500, [:note_50, :note_50])?.packs
+    == [6, 2, 2, 2, 2, 20, 12, 10, 6, 2, 0, 0]
 }
 
 test "a stored mix that doesn't add up isn't loaded" {

@@ -1,4 +1,4 @@
-import ./mix { Preset }
+import ./mix { Preset, compartments }
 import ./plain_till { plain_calls, plain_day, plain_fistfuls }
 
 test "the bank's mix has 818 calls, and its worst day is the earliest of several" {
@@ -17,9 +17,10 @@ test "a year with no calls has no worst day" {
 }
 
 test "the ranking leaves out a mix whose year isn't known, and keeps ties in the order saved" {
-  mixes = [350, 250, 100, 300].map(reais => SavedMix {
+  all_but_fifties = compartments.filter(kind => kind != :note_50)
+  mixes = [350, 250, 150, 300].map(reais => SavedMix {
     name: "{reais}",
-    mix: Preset.bank.mix(200).with_amount(reais, []) else panic("nothing is locked"),
+    mix: Preset.bank.mix(200).with_amount(reais, all_but_fifties) else panic("fifties will do"),
   })
 
   known = [3, 1, 0].map(at => Year.of(mixes[at].mix))

@@ -1,7 +1,7 @@
 import test_tabs { BrowserTab, becomes_true, css, open_blank_tab, open_tab }
 import ../helpers {
-  drag, from_the_bank, open_on_year, ranking, save, set_amount, show_day, text, wait_for_the_year,
-  worths, year_totals,
+  drag, from_the_bank, lock, open_on_year, ranking, save, set_amount, show_day, text,
+  wait_for_the_year, worths, year_totals,
 }
 
 with test_tabs
@@ -89,6 +89,7 @@ test "on Year, only the day's column follows the week and the day" {
 
 test "on Year, fistfuls settle a tie, and mixes that tie on both share a place" {
   tab = open_on_year()
+  lock(tab, ["5c", "10c", "25c", "50c", "R$ 1", "R$ 2", "R$ 5", "R$ 10", "R$ 20"])
   for reais in ["250", "300", "350"] {
     set_amount(tab, reais)
     save(tab, reais)

@@ -94,20 +94,20 @@ test "a drag that jumps back past its start, to where no stop works, ends where 
   expect tab.is_visible("The unlocked compartments can't make up the difference.")
 }
 
-test "a new amount keeps the small money" {
+test "a new amount scales the small money too" {
   tab = open_tab("/")
   set_amount(tab, "500")
-  expect worths(tab) == [16, 15, 40, 40, 350, 2, 2, 5, 10, 20]
-  expect tab.value("R$ 50 notes") == "7"
+  expect worths(tab) == [44, 40, 100, 100, 100, 5, 6, 15, 30, 60]
+  expect tab.value("R$ 50 notes") == "2"
 }
 
 test "the largest float adds up, through a slide and each preset" {
   tab = open_tab("/")
   set_amount(tab, "2000")
-  expect worths(tab) == [16, 15, 40, 40, 1_850, 2, 2, 5, 10, 20]
-  expect tab.texts(css(".subtotal")) == ["R$ 1.961", "R$ 39"]
+  expect worths(tab) == [118, 150, 400, 400, 550, 12, 20, 50, 100, 200]
+  expect tab.texts(css(".subtotal")) == ["R$ 1.618", "R$ 382"]
   tab.type("R$ 20 notes", "57")
-  expect worths(tab) == [16, 15, 40, 1_140, 750, 2, 2, 5, 10, 20]
+  expect worths(tab) == [118, 150, 210, 1_140, 0, 12, 20, 50, 100, 200]
   for preset in ["From the bank", "Even split", "Coins first"] {
     tab.click(preset)
     expect worths(tab).size == 10 and worths(tab).sum() == 2_000
@@ -148,16 +148,17 @@ test "the float can be typed as the page writes it" {
   set_time_limit(120s)
   tab = open_tab("/")
   set_amount(tab, each("1500", "1.500", "R$ 1.500", " R$1.500,00 "))
-  expect worths(tab) == [16, 15, 40, 40, 1_350, 2, 2, 5, 10, 20]
-  expect tab.value("R$ 50 notes") == "27" and tab.value("Float in reais") == "1500"
+  expect worths(tab) == [112, 110, 300, 320, 350, 12, 16, 40, 80, 160]
+  expect tab.value("R$ 50 notes") == "7" and tab.value("Float in reais") == "1500"
 }
 
 test "the float can have centavos if they're ,00, and a dot from a thousand up" {
   tab = open_tab("/")
   set_amount(tab, "300,00")
-  expect tab.value("R$ 50 notes") == "3"
+  expect worths(tab) == [28, 25, 60, 60, 50, 3, 4, 10, 20, 40]
+  tab.click("Undo")
   set_amount(tab, "2.000")
-  expect tab.value("R$ 50 notes") == "37"
+  expect worths(tab) == [118, 150, 400, 400, 550, 12, 20, 50, 100, 200]
   set_amount(tab, "1,00")
   expect worths(tab) == [0, 0, 0, 0, 0, 1, 0, 0, 0, 0]
 }
