@@ -1,6 +1,11 @@
-// Entering a new float. The figures are the ticket's.
-import test_tabs { css, open_tab }
-import ../helpers { counts, from_the_bank, lock, set_amount, week_calls, worths, year_totals }
+// Entering a new float. The figures are the ticket's, or were worked out by hand.
+import random
+import test_tabs { BrowserTab, becomes_true, css, open_tab }
+import ../helpers {
+  counts, from_the_bank, lock, save, set_amount, text, week_calls, worths, year_totals,
+}
+import ../rules/mix { Mix, Preset, Tray }
+import ../rules/money { Denomination }
 
 with test_tabs
 
@@ -40,4 +45,124 @@ test "if the unlocked compartments held nothing, the extra goes to the large not
   lock(tab, ["5c", "10c", "25c", "50c", "R$ 1", "R$ 2"])
   set_amount(tab, "300")
   expect counts(tab) == [8, 8, 8, 5, 4, 3, 0, 0, 0, 2]
+}
+
+const at_ninety: List<Int> = [1, 0, 0, 0, 0, 2, 1, 1, 1, 1]
+
+// Rounding has taken four of the five coins.
+fn open_at_ninety() -> BrowserTab {
+  tab = open_tab("/")
+  lock(tab, ["R$ 50"])
+  set_amount(tab, "90")
+  expect counts(tab) == at_ninety
+  tab
+}
+
+test "floats in a row are worked out from the first mix, even after a refusal" {
+  tab = open_at_ninety()
+  set_amount(tab, "40")
+  expect text(tab, ".refusal") == "R$ 40 can't be made with those compartments locked."
+  expect counts(tab) == at_ninety
+  set_amount(tab, "12,5")
+  expect text(tab, ".refusal") == "Enter whole reais, from 1 to 2000." and counts(tab) == at_ninety
+  set_amount(tab, "350")
+  expect counts(tab) == [4, 2, 2, 2, 2, 16, 6, 8, 4, 1]
+  set_amount(tab, "200")
+  expect worths(tab) == from_the_bank
+}
+
+test "a change of lock ends the row" {
+  tab = open_at_ninety()
+  tab.click("Lock R$ 50")
+  set_amount(tab, "180")
+  expect counts(tab) == [2, 0, 0, 0, 0, 4, 2, 2, 2, 2]
+}
+
+test "Undo, a reload, a slider or another tab ends the row" {
+  set_time_limit(120s)
+  tab = open_at_ninety()
+  match each("Undo", "reload", "slider", "another tab") {
+    "Undo" => {
+      set_amount(tab, "350")
+      tab.click("Undo")
+    }
+    "reload" => tab.reload()
+    "slider" => for notes in ["3", "1"] { tab.type("R$ 10 notes", notes) }
+    else => lock(open_tab("/"), ["5c", "5c"])
+  }
+
+  set_amount(tab, "130")
+  expect counts(tab) == [2, 0, 0, 0, 0, 4, 2, 2, 2, 1]
+}
+
+test "what leaves the drawer and the locks as they are doesn't end the row" {
+  set_time_limit(120s)
+  tab = open_tab("/")
+  set_amount(tab, "1")
+  match each("same float", "save", "slider", "search", "another tab", "From the bank", "Year") {
+    "same float" => set_amount(tab, "R$ 1")
+    "save" => save(tab, "One roll")
+    "slider" => {
+      tab.type("5c rolls", "0")
+      expect tab.is_visible("The unlocked compartments can't make up the difference.")
+    }
+    "search" => {
+      tab.click("Find a better mix")
+      expect becomes_true(1m, () => tab.is_visible("None of the swaps that were tried did better."))
+    }
+    "another tab" => open_tab("/").click("Even split")
+    button => tab.click(button)
+  }
+
+  set_amount(tab, "200")
+  expect worths(tab) == from_the_bank
+  tab.click("Undo")
+  expect worths(tab).sum() == 1
+  tab.click("Undo")
+  expect tab.is_disabled("Undo")
+}
+
+test "a search that finds something ends the row" {
+  set_time_limit(120s)
+  tab = open_at_ninety()
+  tab.click("Find a better mix")
+  expect becomes_true(5s, () => counts(tab) != at_ninety)
+  tab.click("Stop looking")
+  found = counts(tab)
+  set_amount(tab, "130")
+  expect counts(tab) == found[..9].map(count => 2 * count) + [1]
+}
+
+fn shown_mix(tab: BrowserTab) -> Mix {
+  var packs: Tray = [0; 12]
+  for at, count in counts(tab) { packs[at] = count }
+  Mix.from_packs(packs) else panic("the drawer adds up")
+}
+
+test "whatever came before, a row of floats keeps the locks and can go back to its first mix" {
+  set_time_limit(120s)
+  var rng = random.new(each(1..=4)), locked = List<Denomination>()
+  tab = open_tab("/")
+  for _ in 0..5 {
+    kind = [Denomination.coin_25, :note_2, :note_50][rng.below(3)]
+    if rng.below(4) == 0 {
+      tab.click(Preset.all[rng.below(Preset.all.size)].label)
+      locked.clear()
+    }
+
+    lock(tab, [kind.label])
+    if locked.has(kind) { locked.retain(other => other != kind) } else { locked.push(kind) }
+    first = shown_mix(tab)
+    for _ in 0..3 {
+      (before, amount) = (shown_mix(tab), rng.between(1, [100, 400, 2_000][rng.below(3)]))
+      set_amount(tab, "{amount}")
+      expect shown_mix(tab) == (first.with_amount(amount, locked) else before)
+      for held in locked { expect shown_mix(tab).packs_of(held) == first.packs_of(held) }
+    }
+
+    if rng.below(2) == 0 {
+      set_amount(tab, "{first.amount}")
+      expect shown_mix(tab) == first
+    }
+  }
 }

@@ -31,6 +31,10 @@ var step_start: Start? = none
 // slider held between two stops would jump back and forth.
 var grabbed_at = Map<Denomination, Packs>()
 
+// Each of several floats in a row is worked out from the mix before the first, so that rounding
+// doesn't wear that mix away.
+var amount_start: Mix? = none
+
 var history = History<Setup>.new()
 
 // Why the last thing that was asked for couldn't be done, if it couldn't.
@@ -92,12 +96,14 @@ pub fn set_amount(typed: Str) {
     return
   }
 
-  resized = @mix.with_amount(amount, @locked) else {
+  start = @amount_start else @mix
+  resized = start.with_amount(amount, @locked) else {
     @refusal = "R$ {amount} can't be made with those compartments locked."
     return
   }
 
   adjust(resized)
+  @amount_start = start
 }
 
 pub fn toggle_lock(kind: Denomination) {
@@ -120,13 +126,14 @@ pub fn undo() {
 
 // Undo mustn't erase what another tab has done, and a refusal was about the drawer that's gone.
 fn forget_history() {
-  (@slide_start, @step_start) = (none, none)
+  (@slide_start, @step_start, @amount_start) = (none, none, none)
   @refusal = ""
   @history.clear()
 }
 
 fn change_to(next: Setup, is_new_step: Bool = true) {
   if is_new_step and next != @setup.value { @history.record(@setup.value) }
+  if next != @setup.value { @amount_start = none }
   (@slide_start, @step_start) = (none, none)
   @refusal = ""
   @setup.set(next)
