@@ -114,3 +114,25 @@ test "on Year, a quick drag ends with the figures and the rank of its last stop"
   expect names(tab) == "A bit of everything | The bank's bag"
   expect tab.texts(css(".lead"))[1] == "3 fewer, 6 same, 43 more"
 }
+
+test "the words by the search's button say what it goes by" {
+  tab = open_tab("/")
+  expect text(tab, "#goes-by") == "Goes by the week"
+  tab.click("Year")
+  expect text(tab, "#goes-by") == "Goes by the year"
+  tab.click("Week")
+  expect text(tab, "#goes-by") == "Goes by the week"
+}
+
+test "on a phone and on a desktop, those words are level with the button, and on the screen" {
+  set_time_limit(120s)
+  tab = open_tab("/")
+  tab.click(each("Week", "Year"))
+  for width in [320, 360, 390, 800, 1_280] {
+    tab.resize(width, 740)
+    (button, words) = (tab.bounding_box("Find a better mix"), tab.bounding_box(css("#goes-by")))
+    expect button.y <= words.y and words.y + words.height <= button.y + button.height
+    expect 0.0 <= words.x - (button.x + button.width) <= 16.0
+    expect words.x + words.width <= F64(width) and not tab.overflows_horizontally(css(".keys"))
+  }
+}

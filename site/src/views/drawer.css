@@ -60,7 +60,12 @@ h2 {
   white-space: nowrap;
 }
 
-.keys .improve { grid-column: span 2; background: var(--yellow); color: #1d1a14; font-weight: 700 }
+/* The words share the button's row, so that they're in view whenever it is. */
+.actions { grid-column: 1 / -1; display: grid; grid-template-columns: 1fr 2fr auto; gap: inherit }
+.actions small { align-self: center; color: #b4beb9; font-size: 0.8rem; line-height: 1.15 }
+.actions strong { display: block; color: #f2f4f1; white-space: nowrap }
+
+.keys .improve { background: var(--yellow); color: #1d1a14; font-weight: 700 }
 .keys button:enabled:hover { filter: brightness(1.15) }
 
 .hint { margin: 0 0.2rem; color: #b4beb9; font-size: 0.8rem }

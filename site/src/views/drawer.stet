@@ -43,19 +43,23 @@ view Keys() {
         {preset.label}
       </button>
     }
-    <button disabled={not till.can_undo} on.click={till.undo()}>
-      <Icon name={icons.undo_2}/>"Undo"
-    </button>
-    <button
-      class="improve"
-      on.click={if tuning.improve.running { tuning.improve.stop() } else { tuning.improve() }}
-    >
-      if tuning.improve.running {
-        <Icon name={icons.square}/> "Stop looking"
-      } else {
-        <Icon name={icons.sparkles}/> "Find a better mix"
-      }
-    </button>
+    <div class="actions">
+      <button disabled={not till.can_undo} on.click={till.undo()}>
+        <Icon name={icons.undo_2}/>"Undo"
+      </button>
+      <button
+        class="improve"
+        aria-describedby="goes-by"
+        on.click={if tuning.improve.running { tuning.improve.stop() } else { tuning.improve() }}
+      >
+        if tuning.improve.running {
+          <Icon name={icons.square}/> "Stop looking"
+        } else {
+          <Icon name={icons.sparkles}/> "Find a better mix"
+        }
+      </button>
+      <small id="goes-by">"Goes by " <strong>"the {judging.span.name}"</strong></small>
+    </div>
   </div>
 }
 
