@@ -13,7 +13,7 @@ It's written in Stet, and runs in the browser with no server. Stet's pages are e
 
 - **Drag a note or a coin** in the drawer. The others move to keep the total, mostly the large notes. Lock a compartment to hold it.
 - **Type the float** as whole reais from 1 to 2000, such as "1500", "1.500" or "R$ 1.500,00". From a thousand up, a dot may come before the last three digits. "R$" may come first, with or without a space, and ",00" may come last. Spaces at either end don't count. Anything else leaves the drawer as it was, and is told "Enter whole reais, from 1 to 2000." What you type is never rounded.
-- **A new float scales the mix.** Each unlocked compartment's count is multiplied by the new float and divided by the old one, once the locked money is taken off both. It's rounded to the nearest whole note or roll, with a half going up, and goes no higher than the compartment has room for. If those counts don't total the float, the large notes take up the difference, as they do for a slider. If the unlocked compartments held nothing, the extra goes mostly into large notes.
+- **A new float scales the mix.** Each unlocked compartment's count is multiplied by the new float and divided by the old one, once the locked money is taken off both. It's rounded to the nearest whole note or roll, with a half going up, and goes no higher than the compartment has room for. If those counts don't total the float, it's mostly the notes that take up the difference, as for a slider. If the unlocked compartments held nothing, the extra goes mostly into large notes.
 - **Try several floats in a row,** and each is worked out from the mix and the float that you had before the first. That lasts until something else changes the drawer or a lock, as Undo does, or the page is reloaded. An entry that's refused doesn't end it. Each entry that changes the drawer is one step for Undo.
 - **Undo** takes back one step at a time. Each drag, from press to release, is a step. Key presses on one slider are one step together, until the focus leaves it or a drag begins. A drag or a run of keys that leaves the drawer as it found it is no step.
 - **Read the day.** Each lane is one denomination's level, and each bell is a call for change. Drag across the chart, or press **Play the day**, to see what each customer hands over and gets back.
@@ -47,7 +47,10 @@ These are proved, in site/src/rules.
 | A slide or a search keeps the amount, and leaves the other locked compartments alone. A new amount keeps the locks too. | `Mix.slide`, `Mix.with_amount`, `Tuner.step` |
 | A new amount is refused only when no mix could keep the locks, and so never when nothing is locked. | `Mix.with_amount` |
 | A slider ends on the nearest stop that works, in the direction that it was moved. It's refused only when no stop that way works. | `Mix.slide` |
-| After a slide or a new amount, the 5c rolls are as near as they can be to what they were, then the 10c, and so on up. | `Mix.slide`, `Mix.with_amount` |
+| After a slide, the 5c rolls are as near as they can be to what they were, then the 10c, and so on up. | `Mix.slide` |
+| For a new amount, each unlocked count is scaled by the unlocked money, rounded with a half going up, and held to its compartment's room. If the unlocked compartments held nothing, the counts aren't scaled. | `Mix.scaled_to` |
+| If the scaled counts total the new amount, the mix has just those. Otherwise the 5c rolls are as near as they can be to their scaled count, then the 10c, and so on up. | `Mix.with_amount` |
+| Scaling a mix to its own amount gives that very mix, whatever is locked. | `Mix.with_amount` |
 | Change is exact, and uses only what the drawer holds. No piece appears or vanishes, and nothing comes from the safe without a call. | `Sale` |
 | A call is recorded when no combination in the drawer would work, and only then. What the customer has just handed over counts as in the drawer. | `Sale`, `make_change` |
 | The operator gives the combination with the most of the largest pieces, and at a call the safe sends just what's described below. | `Sale` |
@@ -73,6 +76,7 @@ These are proved, in site/src/rules.
 
 - The made-up customers. A checksum in rules/customers.tests pins every purchase of the 52 weeks.
 - The values of the notes and coins, the sizes of the rolls and compartments, and the presets.
+- That each float in a row is worked out from the mix before the first, and what ends a row.
 - That the search comes to an end, and that it gives way to you.
 - The year's calls for each day of the week, and its days with no call. Each is a one-line sum over the proved weeks, which its claim only repeats.
 - That the year's figures come at all, and what's shown until they do. How smooth the page stays, and what it says if a worker can't be loaded, were tried by hand.
