@@ -38,37 +38,39 @@ The owner has settled these:
 - Entering a float never changes a locked compartment.
 - After several floats in a row, entering the one that you began with gives back the very mix that you began with.
 
-These are proved, in site/src/rules.
+## What's proved
+
+The rules in this table are proved, in site/src/rules. The owner's rules above are proved only as far as the table says.
 
 | Rule | Claimed on |
 |-|-|
 | The float always totals the set amount, in whole notes and rolls. | `Mix`, `Mix.cash` |
-| A typed float is read as exactly the amount that it spells, in one of the ways above. Any other text is refused. | `read_amount` |
-| A slide or a search keeps the amount, and leaves the other locked compartments alone. A new amount keeps the locks too. | `Mix.slide`, `Mix.with_amount`, `Tuner.step` |
-| A new amount is refused only when no mix could keep the locks, and so never when nothing is locked. | `Mix.with_amount` |
-| A slider ends on the nearest stop that works, in the direction that it was moved. It's refused only when no stop that way works. | `Mix.slide` |
+| A typed float is read as exactly the amount that it spells, in one of the ways under "Using it". Any other text is refused. | `read_amount` |
+| A slide or a search keeps the float's total. No search, new float or slide of another compartment changes a locked one. | `Mix.slide`, `Mix.with_amount`, `Tuner.step` |
+| A float from 1 to 2000 is refused only when no mix could keep the locks, and so never when nothing is locked. | `Mix.with_amount` |
+| A slider ends on the nearest count at which the float can add up, in the direction that it was moved. It's refused only when there's none that way. | `Mix.slide` |
 | After a slide, the 5c rolls are as near as they can be to what they were, then the 10c, and so on up. | `Mix.slide` |
-| For a new amount, each unlocked count is scaled by the unlocked money, rounded with a half going up, and held to its compartment's room. If the unlocked compartments held nothing, the counts aren't scaled. | `Mix.scaled_to` |
-| If the scaled counts total the new amount, the mix has just those. Otherwise the 5c rolls are as near as they can be to their scaled count, then the 10c, and so on up. | `Mix.with_amount` |
-| Scaling a mix to its own amount gives that very mix, whatever is locked. | `Mix.with_amount` |
+| A new float aims for the scaled counts that "Using it" describes. If the unlocked compartments held nothing, it aims for the counts as they were. | `Mix.scaled_to` |
+| The drawer gets just those counts if they total the new float, which is rare. Otherwise the 5c rolls are as near to theirs as they can be, then the 10c, and so on up. That can leave the notes far from their proportions. | `Mix.with_amount` |
+| Scaling a mix to its own float gives that very mix, whatever is locked. | `Mix.with_amount` |
 | Change is exact, and uses only what the drawer holds. No piece appears or vanishes, and nothing comes from the safe without a call. | `Sale` |
 | A call is recorded when no combination in the drawer would work, and only then. What the customer has just handed over counts as in the drawer. | `Sale`, `make_change` |
-| The operator gives the combination with the most of the largest pieces, and at a call the safe sends just what's described below. | `Sale` |
+| The operator gives the combination with the most of the largest pieces. At a call, the safe sends just the top-up that's described under "What the brief left open". | `Sale` |
 | Each day opens with the mix, every customer is served in turn, and each meets the drawer that the last one left. | `Replay`, `replay_week` |
-| A score has the calls in each day's replay of its mix, and the week's fistfuls. | `Score.of` |
-| A year has the score that its own mix gets in each of the 52 weeks. Looking a mix up never gives another mix's year. | `Year`, `year_of` |
-| The year's calls and fistfuls are the sums of those weeks', and a week's or a day's calls are the ones that it has alone. | `Year.score`, `Year.calls_in`, `Year.calls_on` |
+| A mix's score for a week has the calls in each day's replay, and the week's fistfuls. | `Score.of` |
+| A mix's year has the score that it gets in each of the 52 weeks, and never another mix's. | `Year`, `year_of` |
+| The year's calls and fistfuls are the sums of those weeks'. The year gives each week and each day the same calls as its own replay does. | `Year.score`, `Year.calls_in`, `Year.calls_on` |
 | The worst day has the most calls, and is the earliest of those that tie. There's none just when no day has a call. | `Year.worst_day` |
 | Comparing two mixes counts each of the 52 weeks once, as having fewer calls, the same or more. | `Year.lead_over` |
 | The week's ranking has every saved mix once, scored on the same purchases. Fewer calls come first, then fewer fistfuls, then the one that was saved first. | `rank` |
 | The year's ranking is in the same order. It has each saved mix whose year has been worked out, once, with that year's calls and fistfuls. | `rank_by_year` |
 | A mix's place is one more than the number that beat it, so two share a place just when they tie. | `place_of`, `places_are_fair` |
-| The search's score is always that of its mix, over the week or over all 52. It only moves to a mix that's better by that score, and is only done when none of its swaps helps. | `Tuner`, `Tuner.step`, `Tuner.is_done`, `OneWeek`, `WholeYear` |
+| The search only moves to a mix that's better, over the week or the year that it goes by. Unless it's stopped, it goes on until none of its swaps helps. | `Tuner`, `Tuner.step`, `Tuner.is_done`, `OneWeek`, `WholeYear` |
 | The search has a swap of each of the seven sizes, between any two compartments where that's whole notes or rolls. | `swaps` |
 | Saving adds a mix unless it's there already, and changes no other. Deleting removes just the one that's named. No two share a name. | `Shelf`, `Shelf.add`, `Shelf.remove` |
 | A new mix gets the name that was typed, unless that looks blank or like one that's taken. Its name never looks like another's. | `Shelf.add` |
 
-**Where the proofs stop.** A slide, a new amount and making change are proved to end without a panic, given enough stack and memory. The other rules hold for every call that returns. No proof covers site/src/state or site/src/views, so it's only tested that the page gives these functions the right text, mix, locks and week, uses the ranking and the search that the switch names, and draws what they return.
+**Where the proofs stop.** The proofs cover the calculations, and not the page around them, which is in site/src/state and site/src/views. So it's only tested that the page hands them the right text, mix, locks and week, goes by the switch, and shows their answers. A slide, a new float and making change are proved to finish without crashing, given enough stack and memory. The other rules hold whenever their calculation finishes.
 
 **Checked at run time.** What's stored in the browser is checked as it's read, and is set aside if a mix doesn't add up or fit the tray, or if two saved mixes share a name. The page then says so.
 
@@ -76,7 +78,8 @@ These are proved, in site/src/rules.
 
 - The made-up customers. A checksum in rules/customers.tests pins every purchase of the 52 weeks.
 - The values of the notes and coins, the sizes of the rolls and compartments, and the presets.
-- That each float in a row is worked out from the mix before the first, and what ends a row.
+- That each float in a row is worked out from the mix before the first, and what ends a row. Getting that mix back, and keeping its locks through the row, both rest on this.
+- That a locked compartment's own slider can't be moved.
 - That the search comes to an end, and that it gives way to you.
 - The year's calls for each day of the week, and its days with no call. Each is a one-line sum over the proved weeks, which its claim only repeats.
 - That the year's figures come at all, and what's shown until they do. How smooth the page stays, and what it says if a worker can't be loaded, were tried by hand.
@@ -101,7 +104,7 @@ rules/plain_till.tests is a slow, plain till that shares no code with the real o
 - Of two stops that are as near, a slider takes the lower. A drag that's refused goes back to where it began.
 - Prices are in steps of 5 centavos, since the 1-centavo coin is no longer made.
 - There are 52 made-up weeks, which never change. The till opens with the same mix each morning. Mixes are ranked over a week or the year, since one day is largely luck, and the table can also be sorted by the day that's shown.
-- At a call, the customer gets the usual change, largest pieces first, as if nothing were short. The safe sends a roll, or five notes, of whichever of those pieces the drawer is short of, or just enough if that's too few, and of anything up to R$ 5 that has run out. So a poor float is rescued by its first call, and a larger float can now and then do worse on one day.
+- At a call, the customer gets the usual change, largest pieces first, as if nothing were short. The safe sends a roll, or five notes, of whichever of those pieces the drawer is short of, or just enough if that's too few, and of anything up to R$ 5 that has run out. So a poor float is rescued by its first call, and a larger float can now and then do worse, even over the year. The bank's mix has 818 calls, and 827 with one more R$ 10 note.
 - Loading a mix or a preset clears the locks.
 - A name that's taken gets a number. Extra spaces, invisible characters and how an accent was typed don't make a name different, but capitals do.
 - A browser that's killed keeps the saved mixes, but may lose the last minute's changes to the drawer.
