@@ -50,3 +50,43 @@ This shows the same change:
 
 2. **Should a refused float be explained by its box?** On a 390 × 664 phone, enter 3000. The box goes back to 200, and "Enter whole reais, from 1 to 2000." is below all ten sliders, off the screen.
 3. **Should the drawer outlast a killed browser, as the saved mixes do?** README.md names this gap. After a kill, the saved mixes were there, but the drawer was an earlier one, and the switch was back on Week. The page didn't say so.
+
+## 2027-01-08, of 37ad187
+
+This is a second look at the same code, where the review above didn't go. Its two bugs are still open. Mixes are written as they are there.
+
+### What was tried
+
+All of it was on the release build, in Chromium. Phones and tablets were Chromium's touch emulation, and not real ones.
+
+- The year's panel for 60 random mixes, and a ranking of 23, sorted both ways by each column that sorts, on Week and on Year. Every figure and rank matched a separate model that was given the same customers.
+- Twelve searches from random mixes and locks. Each kept its total and its locks, ended where the model finds no swap that helps, and was one step for Undo. Fourteen more, from presets of R$ 1 to R$ 2000, took 10 seconds at most.
+- 400 random mouse drags, locks and Undos, a slider that's let go outside the window during a search, and drags at R$ 2000 past dozens of stops that don't work.
+- Taps, drags and two fingers at once, on a phone held both ways and on a tablet.
+- A double click on Delete, putting several mixes back, Back after another tab's changes, a restarted browser, and blocked storage.
+- The year's Wasm file missing, cut short, slow or served as the wrong type. The page recovered each time.
+- Dark mode, high contrast, and a browser with no Wasm.
+
+No figure was wrong, no saved mix was lost, and no proved rule failed. There's one new bug, which is small.
+
+### Bug
+
+**On a touch screen, just touching a note changes the mix.** It's akin to bug 1 above, but here the finger is on the note, where the page says to put it, and doesn't move or scroll.
+
+- Input: open a fresh page on a 390 × 664 touch screen. Put a finger on the very middle of the drawer's R$ 2 note, and lift it.
+- Right answer: the drawer keeps the bank's mix, since the note was picked up and put down in the same place. That's what a mouse does at the same spot, and README.md says of a search that it "waits while a slider is held, and stops if the slider is moved".
+- What it did: as soon as the finger was down, the drawer became 2, 0, 1, 1, 1 and 9, 3, 4, 2, 1, with no 10c coins. The year's calls went from 818 to 1019. Undo takes it back, but the new mix is still there after a reload. A tap on the R$ 5 note likewise changed the mix, and during the year's search it stopped the search.
+- It's worse on an 820 × 1180 tablet. The middle of the R$ 2 note gave 2, 4, 1, 1, 1 and 10, 3, 4, 4, 0. A finger 10 px higher, and still on the note, made it 16 notes, and 10 px lower made it 3.
+
+This shows the same change:
+
+    stet eval site/src/app.stet <<'END'
+    tab = open_blank_tab(); tab.add_touch_screen(); tab.resize(390, 664); tab.visit("/"); tab.finger_down("R$ 2 notes", 52.4, 18.0); tab.finger_up(); tab.texts(css(".packs"))
+    END
+
+### For the owner to decide
+
+1. **Should one more R$ 2 note cost the only roll of 10c?** That's the change in the bug above, and it follows README.md's rule for any slide, which keeps the 5c rolls first. But "mostly the large notes" doesn't lead you to expect it, and it adds 201 calls to the year.
+2. **Should calls that are close together each have a bell that can be seen?** On the bank's mix, Saturday of week 23 has calls at 10:51 and 10:52, and their bells are under a pixel apart on a desktop. On a phone it happens on the day that the page opens with, where a tap on the middle of the 16:49 bell shows the call at 17:17. The headline's count is right.
+3. **Should the search's message keep clear of Undo?** With "Find a better mix" at the foot of a 1366 × 768 or 390 × 664 screen, the message that ends a search covers Undo until it goes or is dismissed.
+4. **Do high contrast and browsers with no Wasm matter?** In high contrast, the sliders' wells and piles, the year's bars and the "None left" hatching aren't drawn, though the figures are. With no Wasm, the year never comes, and the page keeps saying that a file didn't load and that it's trying again.
