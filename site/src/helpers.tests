@@ -1,6 +1,7 @@
 // What the page tests share.
-import test_tabs { BrowserTab, becomes_true, css, open_tab }
+import test_tabs { BrowserTab, becomes_true, css, open_blank_tab, open_tab }
 import ./rules/customers { Day }
+import ./rules/money { Denomination }
 
 pub fn text(tab: BrowserTab, selector: Str) -> Text { tab.texts(css(selector)).join(" | ") }
 
@@ -106,3 +107,57 @@ pub fn open_on_year() -> BrowserTab {
   wait_for_the_year(tab)
   tab
 }
+
+pub table Device | width: Int | height: Int | is_touched: Bool | has_flat_sliders: Bool {
+  phone | 390 | 664 | true | true
+  tablet | 820 | 1_180 | true | false
+}
+
+pub fn open_on(device: Device) -> BrowserTab {
+  tab = open_blank_tab()
+  if device.is_touched { tab.add_touch_screen() }
+  tab.resize(device.width, device.height)
+  tab.visit("/")
+  tab
+}
+
+pub fn scrolled(tab: BrowserTab) -> F64 { -tab.bounding_box(css("main")).y }
+
+pub fn slider_of(kind: Denomination) -> Text { css(".compartment.money-{kind.name} input") }
+
+pub fn piece_of(kind: Denomination) -> Text { css(".compartment.money-{kind.name} .piece") }
+
+// A point that's measured from the top left corner of a slider.
+pub data Spot { kind: Denomination, x: F64, y: F64 }
+
+pub fn Spot.moved(self, right: F64, down: F64) -> Spot {
+  Spot { ..self, x: @x + right, y: @y + down }
+}
+
+// Moves it that many pixels towards more.
+pub fn Spot.along(self, device: Device, pixels: F64) -> Spot {
+  if device.has_flat_sliders { @moved(pixels, 0.0) } else { @moved(0.0, -pixels) }
+}
+
+pub fn middle_of_piece(tab: BrowserTab, kind: Denomination) -> Spot {
+  (well, piece) = (tab.bounding_box(slider_of(kind)), tab.bounding_box(piece_of(kind)))
+  Spot { kind, x: piece.x + piece.width / 2.0 - well.x, y: piece.y + piece.height / 2.0 - well.y }
+}
+
+// It's empty unless the compartment is nearly full.
+pub fn far_end(tab: BrowserTab, kind: Denomination) -> Spot {
+  Spot { kind, x: tab.bounding_box(slider_of(kind)).width - 50.0, y: 15.0 }
+}
+
+pub fn put_finger(tab: BrowserTab, at: Spot) { tab.finger_down(slider_of(at.kind), at.x, at.y) }
+
+pub fn move_finger(tab: BrowserTab, to: Spot) { tab.finger_move(slider_of(to.kind), to.x, to.y) }
+
+// Puts a finger on the first spot, moves it through any others, and lifts it.
+pub fn stroke(tab: BrowserTab, path: [Spot]) {
+  put_finger(tab, path[0])
+  for spot in path[1..] { move_finger(tab, spot) }
+  tab.finger_up()
+}
+
+pub fn swipe_up(tab: BrowserTab, from: Spot) { stroke(tab, [from, from.moved(0.0, -150.0)]) }
