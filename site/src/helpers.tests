@@ -125,6 +125,8 @@ pub fn scrolled(tab: BrowserTab) -> F64 { -tab.bounding_box(css("main")).y }
 
 pub fn slider_of(kind: Denomination) -> Text { css(".compartment.money-{kind.name} input") }
 
+pub fn well_of(kind: Denomination) -> Text { css(".compartment.money-{kind.name} .well") }
+
 pub fn piece_of(kind: Denomination) -> Text { css(".compartment.money-{kind.name} .piece") }
 
 // A point that's measured from the top left corner of a slider.
@@ -140,18 +142,18 @@ pub fn Spot.along(self, device: Device, pixels: F64) -> Spot {
 }
 
 pub fn middle_of_piece(tab: BrowserTab, kind: Denomination) -> Spot {
-  (well, piece) = (tab.bounding_box(slider_of(kind)), tab.bounding_box(piece_of(kind)))
+  (well, piece) = (tab.bounding_box(well_of(kind)), tab.bounding_box(piece_of(kind)))
   Spot { kind, x: piece.x + piece.width / 2.0 - well.x, y: piece.y + piece.height / 2.0 - well.y }
 }
 
 // It's empty unless the compartment is nearly full.
 pub fn far_end(tab: BrowserTab, kind: Denomination) -> Spot {
-  Spot { kind, x: tab.bounding_box(slider_of(kind)).width - 50.0, y: 15.0 }
+  Spot { kind, x: tab.bounding_box(well_of(kind)).width - 50.0, y: 15.0 }
 }
 
-pub fn put_finger(tab: BrowserTab, at: Spot) { tab.finger_down(slider_of(at.kind), at.x, at.y) }
+pub fn put_finger(tab: BrowserTab, at: Spot) { tab.finger_down(well_of(at.kind), at.x, at.y) }
 
-pub fn move_finger(tab: BrowserTab, to: Spot) { tab.finger_move(slider_of(to.kind), to.x, to.y) }
+pub fn move_finger(tab: BrowserTab, to: Spot) { tab.finger_move(well_of(to.kind), to.x, to.y) }
 
 // Puts a finger on the first spot, moves it through any others, and lifts it.
 pub fn stroke(tab: BrowserTab, path: [Spot]) {

@@ -1,10 +1,12 @@
 // What a finger does to the drawer's sliders.
-import test_tabs { BrowserTab, becomes_true }
+import random { Rng }
+import test_tabs { BoundingBox, BrowserTab, becomes_true, css }
 import ../helpers {
-  Device, counts, far_end, from_the_bank, middle_of_piece, open_on, scrolled, set_amount, stroke,
-  swipe_up, worths, year_totals,
+  Device, Spot, counts, move_finger, piece_of, put_finger, slider_of, far_end, from_the_bank,
+  middle_of_piece, open_on, scrolled, set_amount, stroke, swipe_up, worths, year_totals,
 }
 import ../rules/mix { compartments }
+import ../rules/money { Denomination }
 
 with test_tabs
 
@@ -73,8 +75,108 @@ test "a swipe and a touch don't stop a search" {
   stroke(tab, [middle_of_piece(tab, :note_5)])
   swipe_up(tab, far_end(tab, :note_20))
   expect tab.is_visible("Stop looking")
-  expect becomes_true(1m, () => tab.is_visible("Find a better mix"))
+  tab.set_frame_rate(60)
+  expect becomes_true(1m, () => not tab.is_visible("Stop looking"))
   expect counts(tab) == [5, 3, 1, 6, 0, 27, 2, 2, 2, 0]
   tab.click("Undo")
   expect is_as_it_opened(tab)
+}
+
+fn between(low: F64, high: F64, edit rng: Rng) -> F64 { low + (high - low) * rng.float() }
+
+fn anywhere_on_piece(tab: BrowserTab, kind: Denomination, edit rng: Rng) -> Spot {
+  piece = tab.bounding_box(piece_of(kind))
+  middle_of_piece(tab, kind).moved(
+    piece.width * between(-0.45, 0.45, edit rng),
+    piece.height * between(-0.45, 0.45, edit rng),
+  )
+}
+
+fn anywhere_off_piece(tab: BrowserTab, kind: Denomination, edit rng: Rng) -> Spot {
+  (well, piece) = (tab.bounding_box(slider_of(kind)), tab.bounding_box(piece_of(kind)))
+  loop {
+    (x, y) = (between(4.0, well.width - 4.0, edit rng), between(4.0, well.height - 4.0, edit rng))
+    if not piece.overlaps(BoundingBox {
+      x: well.x + x - 1.0,
+      y: well.y + y - 1.0,
+      width: 2.0,
+      height: 2.0,
+    }) {
+      return Spot { kind, x, y }
+    }
+  }
+}
+
+type Stray = touch | scroll | stroke_off_piece
+
+test "a finger that doesn't drag a note along its slider changes nothing, and can scroll" {
+  set_time_limit(120s)
+  (device, seed) =
+    each((Device.phone, 1), (Device.phone, 2), (Device.tablet, 3), (Device.tablet, 4))
+  var rng = random.new(seed)
+  tab = open_on(device)
+  set_amount(tab, ["40", "300", "2000"][rng.below(3)])
+  before = worths(tab)
+  for _ in 0..15 {
+    kind = compartments[rng.below(compartments.size)]
+    (on, off) = (anywhere_on_piece(tab, kind, edit rng), anywhere_off_piece(tab, kind, edit rng))
+    from = if rng.below(2) == 0 { on } else { off }
+    match Stray.all[rng.below(Stray.all.size)] {
+      :touch =>
+        stroke(tab, [from, from.moved(between(-4.0, 4.0, edit rng), between(-4.0, 4.0, edit rng))])
+      :stroke_off_piece => stroke(tab, [off, off.along(device, between(-40.0, 40.0, edit rng))])
+      :scroll => {
+        start = if device.has_flat_sliders { from } else { off }
+        put_finger(tab, start)
+        at_first = scrolled(tab)
+        move_finger(tab, start.moved(between(-10.0, 10.0, edit rng), -60.0))
+        tab.finger_up()
+        expect scrolled(tab) > at_first + 20.0
+      }
+    }
+
+    expect worths(tab) == before and tab.value(slider_of(kind)) == "{counts(tab)[Int(kind)]}"
+    tab.scroll_by(css(".drawer"), 0.0, -1_000.0)
+  }
+
+  tab.click("Undo")
+  expect is_as_it_opened(tab)
+}
+
+fn place_along(device: Device, spot: Spot) -> F64 {
+  if device.has_flat_sliders { spot.x } else { -spot.y }
+}
+
+test "wherever a note is held, it goes as far as the finger, and the page stays still" {
+  set_time_limit(120s)
+  (device, seed) = each((Device.phone, 1), (Device.tablet, 2))
+  var rng = random.new(seed)
+  tab = open_on(device)
+  tab.set_reduced_motion(true)
+  for kind in compartments {
+    well = tab.bounding_box(slider_of(kind))
+    length = if device.has_flat_sliders { well.width } else { well.height }
+    stops = tab.attribute(slider_of(kind), "max")?.to_int() else panic("a slider has an end")
+    (first, held) = (middle_of_piece(tab, kind), anywhere_on_piece(tab, kind, edit rng))
+    put_finger(tab, held)
+    at_first = scrolled(tab)
+
+    // Once it's a drag, the finger may wander off the slider, and come back as near as it likes.
+    for (least, wander) in [(15.0, 5.0), (0.0, 60.0), (0.0, 60.0)] {
+      distance = between(least, length * 0.4, edit rng)
+      aside = between(-wander, wander, edit rng)
+      to = held.along(device, distance)
+      move_finger(
+        tab,
+        if device.has_flat_sliders { to.moved(0.0, aside) } else { to.moved(aside, 0.0) },
+      )
+      moved = place_along(device, middle_of_piece(tab, kind)) - place_along(device, first)
+      expect (moved - distance).abs() <= length / F64(stops) / 2.0
+      expect scrolled(tab) == at_first
+    }
+
+    tab.finger_up()
+    if worths(tab) != from_the_bank { tab.click("Undo") }
+    expect is_as_it_opened(tab)
+  }
 }
