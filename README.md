@@ -12,6 +12,7 @@ It's written in Stet, and runs in the browser with no server. Stet's pages are e
 ## Using it
 
 - **Drag a note or a coin** in the drawer. The others move to keep the total, mostly the large notes. Lock a compartment to hold it.
+- **A finger** moves a slider only by starting on its note or coin and dragging along the slider, and the note then goes as far as the finger does. A swipe from anywhere else scrolls the page. On a phone the sliders lie flat, so a swipe up or down scrolls even from the note. Neither a touch nor a scroll stops a search, ends a row of floats or is a step for Undo.
 - **Type the float** as whole reais from 1 to 2000, such as "1500", "1.500" or "R$ 1.500,00". From a thousand up, a dot may come before the last three digits. "R$" may come first, with or without a space, and ",00" may come last. Spaces at either end don't count. Anything else leaves the drawer as it was, and is told "Enter whole reais, from 1 to 2000." What you type is never rounded.
 - **A new float scales the mix.** Each unlocked compartment's count is multiplied by the new float and divided by the old one, once the locked money is taken off both. It's rounded to the nearest whole note or roll, with a half going up, and goes no higher than the compartment has room for. If those counts don't total the float, it's mostly the notes that take up the difference, as for a slider. If the unlocked compartments held nothing, the extra goes mostly into large notes.
 - **Try several floats in a row,** and each is worked out from the mix and the float that you had before the first. That lasts until something else changes the drawer or a lock, as Undo does, or the page is reloaded. An entry that's refused doesn't end it. Each entry that changes the drawer is one step for Undo.
@@ -37,6 +38,7 @@ The owner has settled these:
 - On Year, no mix ranks below one that it beats over the year, and the search never leaves a mix that's worse over the year.
 - Entering a float never changes a locked compartment.
 - After several floats in a row, entering the one that you began with gives back the very mix that you began with.
+- Scrolling the page, or touching a note or coin without moving it, never changes the drawer.
 
 ## What's proved
 
@@ -84,6 +86,7 @@ The rules in this table are proved, in site/src/rules. The owner's rules above a
 - The year's calls for each day of the week, and its days with no call. Each is a one-line sum over the proved weeks, which its claim only repeats.
 - That the year's figures come at all, and what's shown until they do. How smooth the page stays, and what it says if a worker can't be loaded, were tried by hand.
 - Which names look alike (`as_seen`), and the name that a mix gets in place of one that's blank or taken.
+- What a finger does, and only in Chromium's touch emulation, not on a real phone or tablet. A pen, two fingers on one slider and a touch on a gliding page were tried there by hand.
 - "Put it back", dragging, the keys, Undo and storage. That saved mixes outlast a killed browser was tried by hand, and the tests only check where they're kept.
 - The chart's levels, the times of its bells, playback, and all else that the page draws.
 
@@ -97,6 +100,7 @@ rules/plain_till.tests is a slow, plain till that shares no code with the real o
 - A row of floats goes on through whatever leaves the drawer and the locks as they are, such as saving the mix, a slide that's refused or a search that finds nothing. It ends with a change in another tab, and with a slider that's moved, even if it's then brought back.
 - A slider's moves are worked out from the mix that it started with, until something else changes the drawer, as Undo does. So a later drag back to its first stop puts everything back.
 - A key that's pressed during a drag is part of that drag's step, but after one that moves the slider, the step also ends if the focus leaves. If something else changes the drawer during a drag, such as another tab, the rest of the drag is a new step.
+- A finger on a note is only a touch until it has gone over 6 px along an upright slider, or 12 px along a flat one, and further along than across. The note then catches up with it, so for a smaller move, go further and come back. A finger that lands while the page is still gliding moves no slider. A pen counts as a finger.
 - The search waits while a slider is held, and stops if the slider is moved.
 - On Year, no rank is shown or promised until every saved mix's year is ready. A mix that's waiting is listed last. If the drawer's mix is already saved, the sentence beside "Save mix" gives its name, as on Week.
 - The bars are scaled to the mix's tallest week. On a narrow screen they're in two or four rows. "Show that day" also scrolls to the day's chart.
@@ -116,4 +120,4 @@ site/src/rules has the types and plain functions, site/src/state the vars, and s
 
 The year is worked out in workers, by rules/heavy.stet, which is built as Wasm from the same code that replays a day. In Chromium on a four-core machine, a mix's year takes about 50 ms, 30 saved mixes take a second and a half, and the year's search from the bank's mix takes about 15 seconds. If a worker can't be loaded, the page says so. It keeps trying for the figures, the year's search stops, and all that goes by the week still works.
 
-The page uses Stet's look, data table, tabs, toasts, tooltips, icons and undo. It leaves out the dialog, since a deletion can be put back and needs no question, and shortcuts and list_keys, since the controls already take the keyboard. Stet has no part for charts here, so the day's chart is SVG, and the year's bars are radio buttons.
+The page uses Stet's look, data table, tabs, toasts, tooltips, icons and undo. It leaves out the dialog, since a deletion can be put back and needs no question, and shortcuts and list_keys, since the controls already take the keyboard. It leaves out gestures too, which takes a move in any direction for a drag, where a slider has to leave some to the page. Stet has no part for charts here, so the day's chart is SVG, and the year's bars are radio buttons.

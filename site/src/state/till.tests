@@ -156,8 +156,9 @@ fn drag_by_mouse(tab: BrowserTab, slider: Str, edit rng: Rng) {
 
 // Unlike the mouse, a finger leaves the focus where it was.
 fn drag_by_finger(tab: BrowserTab, slider: Str, edit rng: Rng) {
-  tab.finger_down(slider, 20.0, depth_of(tab, slider, stop_of(tab, slider)))
-  tab.finger_move(slider, 20.0, depth_of(tab, slider, (stop_of(tab, slider) + 3) % 10))
+  middle = tab.bounding_box(slider).width / 2.0
+  tab.finger_down(slider, middle, depth_of(tab, slider, stop_of(tab, slider)))
+  tab.finger_move(slider, middle, depth_of(tab, slider, (stop_of(tab, slider) + 3) % 10))
   if rng.below(2) == 0 { tab.finger_up() } else { tab.cancel_touch() }
 }
 

@@ -63,9 +63,14 @@ input {
 }
 
 input:disabled { cursor: not-allowed }
+
+/* A finger can't scroll along Chromium's own parts of a slider, and only the mouse needs the thumb. */
+input::-webkit-slider-container { pointer-events: none }
+input:hover::-webkit-slider-thumb { pointer-events: auto }
+
 input::-webkit-slider-thumb { appearance: none; width: var(--handle); height: var(--handle) }
 input::-moz-range-thumb { width: var(--handle); height: var(--handle) }
-.well:has(:enabled:hover) .handle { scale: 1.08 }
+.well:has(:enabled:hover) .handle :global(.piece) { scale: 1.08 }
 .well:has(:focus-visible) { outline: 2px solid var(--yellow); outline-offset: 2px }
 .well:has(:disabled) > div { opacity: 0.5 }
 
@@ -111,6 +116,6 @@ input::-moz-range-thumb { width: var(--handle); height: var(--handle) }
   }
 
   .handle { inset: 0 auto 0 calc(var(--length) + 4px); width: var(--handle); height: auto }
-  input { writing-mode: horizontal-tb; direction: ltr }
+  input { writing-mode: horizontal-tb; direction: ltr; touch-action: pan-y }
   .lock { width: 2.25rem; height: 2.25rem }
 }

@@ -1,5 +1,5 @@
 import test_tabs { BrowserTab, css, open_tab }
-import ../helpers { lock }
+import ../helpers { lock, middle_of_piece, put_finger }
 
 with test_tabs
 
@@ -44,7 +44,7 @@ fn make_press(tab: BrowserTab, press: Press) {
     :while_locked => tug_while_locked(tab)
     :right_button => tab.right_click(tens)
     :interrupted_touch => {
-      tab.finger_down(tens, 20.0, tab.bounding_box(tens).height / 2.0)
+      put_finger(tab, middle_of_piece(tab, :note_10))
       tab.cancel_touch()
     }
     :never_released => tab.fire_event(tens, "pointerdown")
