@@ -12,7 +12,7 @@ It's written in Stet, and runs in the browser with no server. Stet's pages are e
 ## Using it
 
 - **Drag a note or a coin** in the drawer. The others move to keep the total, mostly the large notes. Lock a compartment to hold it.
-- **A finger** moves a slider only by starting on its note or coin and dragging along the slider, and the note then goes as far as the finger does. A swipe from anywhere else scrolls the page. On a phone the sliders lie flat, so a swipe up or down scrolls even from the note. Neither a touch nor a scroll stops a search, ends a row of floats or is a step for Undo.
+- **A finger** moves a slider only by starting on its note or coin and dragging along the slider, and the note then goes as far as the finger does. A swipe from anywhere else scrolls the page. On a phone, held either way, the sliders lie flat, so a swipe up or down scrolls even from the note. Neither a touch nor a scroll stops a search, ends a row of floats or is a step for Undo.
 - **Type the float** as whole reais from 1 to 2000, such as "1500", "1.500" or "R$ 1.500,00". From a thousand up, a dot may come before the last three digits. "R$" may come first, with or without a space, and ",00" may come last. Spaces at either end don't count. Anything else leaves the drawer as it was, and is told "Enter whole reais, from 1 to 2000." What you type is never rounded.
 - **A new float scales the mix.** Each unlocked compartment's count is multiplied by the new float and divided by the old one, once the locked money is taken off both. It's rounded to the nearest whole note or roll, with a half going up, and goes no higher than the compartment has room for. If those counts don't total the float, it's mostly the notes that take up the difference, as for a slider. If the unlocked compartments held nothing, the extra goes mostly into large notes.
 - **Try several floats in a row,** and each is worked out from the mix and the float that you had before the first. That lasts until something else changes the drawer or a lock, as Undo does, or the page is reloaded. An entry that's refused doesn't end it. Each entry that changes the drawer is one step for Undo.

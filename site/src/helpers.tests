@@ -110,6 +110,7 @@ pub fn open_on_year() -> BrowserTab {
 
 pub table Device | width: Int | height: Int | is_touched: Bool | has_flat_sliders: Bool {
   phone | 390 | 664 | true | true
+  sideways_phone | 844 | 390 | true | true
   tablet | 820 | 1_180 | true | false
 }
 

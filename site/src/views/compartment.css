@@ -94,8 +94,8 @@ input::-moz-range-thumb { width: var(--handle); height: var(--handle) }
   .well { transition: none }
 }
 
-/* On a phone the sliders lie flat, so that a thumb can scroll the page without moving them. */
-@media (max-width: 40rem) {
+/* On a phone, held either way, the sliders lie flat so that a thumb can scroll from anywhere. */
+@media (max-width: 40rem), (max-height: 30rem) and (pointer: coarse) {
   .compartment {
     --piece-size: 1.7rem;
     --handle: 3.3rem;

@@ -80,5 +80,9 @@ h2 {
 @media (max-width: 40rem) {
   /* The counts stay in sight while the lower sliders are moved. */
   .display { position: sticky; top: 0.25rem; z-index: 1 }
+}
+
+/* The sliders lie flat here, in compartment.css. */
+@media (max-width: 40rem), (max-height: 30rem) and (pointer: coarse) {
   .tray { grid-template-columns: minmax(0, 1fr) }
 }

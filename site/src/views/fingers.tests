@@ -24,7 +24,7 @@ test "a swipe up from the empty part of a slider only scrolls" {
 
 test "on a phone, so does a swipe from the note, even if it drifts sideways" {
   set_time_limit(120s)
-  tab = open_on(:phone)
+  tab = open_on(each(Device.phone, Device.sideways_phone))
   note = middle_of_piece(tab, :note_20)
   (at_first, in_all) = each((0.0, 0.0), (0.0, 10.0), (10.0, 10.0))
   stroke(tab, [note, note.moved(at_first, 0.0), note.moved(in_all, -150.0)])
