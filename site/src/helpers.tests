@@ -1,5 +1,5 @@
 // What the page tests share.
-import test_tabs { BrowserTab, becomes_true, css, open_blank_tab, open_tab }
+import test_tabs { BoundingBox, BrowserTab, becomes_true, css, open_blank_tab, open_tab }
 import ./rules/customers { Day }
 import ./rules/money { Denomination }
 
@@ -109,9 +109,12 @@ pub fn open_on_year() -> BrowserTab {
 }
 
 pub table Device | width: Int | height: Int | is_touched: Bool | has_flat_sliders: Bool {
-  phone | 390 | 664 | true | true
-  sideways_phone | 844 | 390 | true | true
-  tablet | 820 | 1_180 | true | false
+  phone          | 390        | 664         | true             | true
+  sideways_phone | 844        | 390         | true             | true
+  tablet         | 820        | 1_180       | true             | false
+  narrow_phone | 320 | 568 | true | true
+  laptop | 1_366 | 768 | false | false
+  short_laptop | 1_366 | 650 | false | false
 }
 
 pub fn open_on(device: Device) -> BrowserTab {
@@ -123,6 +126,20 @@ pub fn open_on(device: Device) -> BrowserTab {
 }
 
 pub fn scrolled(tab: BrowserTab) -> F64 { -tab.bounding_box(css("main")).y }
+
+pub fn scroll_to(tab: BrowserTab, depth: F64) {
+  tab.scroll_by(css("html"), 0.0, depth - scrolled(tab))
+}
+
+pub fn is_inside(inner: BoundingBox, outer: BoundingBox) -> Bool {
+  outer.x <= inner.x and inner.x + inner.width <= outer.x + outer.width
+    and outer.y <= inner.y and inner.y + inner.height <= outer.y + outer.height
+}
+
+pub fn is_on_screen(tab: BrowserTab, device: Device, target: Str) -> Bool {
+  screen = BoundingBox { x: 0.0, y: 0.0, width: F64(device.width), height: F64(device.height) }
+  is_inside(tab.bounding_box(target), screen)
+}
 
 pub fn slider_of(kind: Denomination) -> Text { css(".compartment.money-{kind.name} input") }
 

@@ -1,0 +1,62 @@
+// Where the reason for a refusal is shown, and for how long.
+import test_tabs { BrowserTab, becomes_true, css }
+import ../helpers {
+  Device, counts, far_end, from_the_bank, is_on_screen, lock, middle_of_piece, open_on, scroll_to,
+  scrolled, set_amount, stroke, swipe_up, text, worths,
+}
+import ../rules/mix { compartments }
+import ../rules/money { Denomination }
+
+with test_tabs
+
+const out_of_range = "Enter whole reais, from 1 to 2000."
+const too_little = "R$ 40 can't be made with those compartments locked."
+const no_difference = "The unlocked compartments can't make up the difference."
+
+fn can_read(tab: BrowserTab, device: Device, reason: Str) -> Bool {
+  text(tab, ".refusal") == reason and is_on_screen(tab, device, css(".refusal"))
+}
+
+fn lock_all_but(tab: BrowserTab, free: Denomination) {
+  lock(tab, compartments.filter(kind => kind != free).map(kind => kind.label))
+}
+
+test "the reason for a refused float can be read from the top of the page" {
+  set_time_limit(120s)
+  device = each(Device.phone, Device.short_laptop)
+  tab = open_on(device)
+  set_amount(tab, "3000")
+  expect can_read(tab, device, out_of_range) and scrolled(tab) == 0.0
+  lock(tab, ["R$ 50"])
+  set_amount(tab, "40")
+  expect can_read(tab, device, too_little) and scrolled(tab) == 0.0
+  expect worths(tab) == from_the_bank
+}
+
+test "so can the reason for a refused slide, and the slider stays where it was" {
+  set_time_limit(120s)
+  tab = open_on(:phone)
+  lock_all_but(tab, :note_2)
+  scroll_to(tab, 0.0)
+  (slider, note) = (tab.bounding_box("R$ 2 notes"), middle_of_piece(tab, :note_2))
+  stroke(tab, [note, note.moved(60.0, 0.0)])
+  expect can_read(tab, :phone, no_difference) and scrolled(tab) == 0.0
+  expect tab.bounding_box("R$ 2 notes") == slider and middle_of_piece(tab, :note_2) == note
+}
+
+test "the year's search goes on through a touch, a swipe and a refusal, and leaves the reason" {
+  set_time_limit(4m)
+  tab = open_on(:phone)
+  tab.click("Year")
+  tab.click("Find a better mix")
+  stroke(tab, [middle_of_piece(tab, :note_5)])
+  swipe_up(tab, far_end(tab, :note_20))
+  set_amount(tab, "12,5")
+  expect tab.is_visible("Stop looking")
+  expect becomes_true(1m, () => not tab.is_visible("Stop looking"))
+  expect counts(tab) == [5, 5, 6, 3, 1, 45, 3, 0, 0, 0]
+  expect tab.is_visible("The year's calls fell from 818 to 207.")
+  expect can_read(tab, :phone, out_of_range)
+  tab.click("Undo")
+  expect worths(tab) == from_the_bank and tab.is_disabled("Undo") and text(tab, ".refusal") == ""
+}
