@@ -1,8 +1,9 @@
 // Where the reason for a refusal is shown, and for how long.
-import test_tabs { BrowserTab, becomes_true, css }
+import random
+import test_tabs { BrowserTab, becomes_true, css, open_tab, wait }
 import ../helpers {
   Device, counts, far_end, from_the_bank, is_on_screen, lock, middle_of_piece, open_on, scroll_to,
-  scrolled, set_amount, stroke, swipe_up, text, worths,
+  scrolled, set_amount, slider_of, stroke, swipe_up, text, worths,
 }
 import ../rules/mix { compartments }
 import ../rules/money { Denomination }
@@ -59,4 +60,42 @@ test "the year's search goes on through a touch, a swipe and a refusal, and leav
   expect can_read(tab, :phone, out_of_range)
   tab.click("Undo")
   expect worths(tab) == from_the_bank and tab.is_disabled("Undo") and text(tab, ".refusal") == ""
+}
+
+test "on any screen, scrolled anywhere, a refusal can be read and shifts no slider" {
+  set_time_limit(120s)
+  device = Device.all[each(0..Device.all.size)]
+  var rng = random.new(Int(device))
+  tab = open_on(device)
+  kind = compartments[rng.below(compartments.size)]
+  lock_all_but(tab, kind)
+  for turn in 0..8 {
+    is_slide = turn % 2 == 0
+    if is_slide { tab.focus(slider_of(kind)) } else { tab.type("Float in reais", "3000") }
+    scroll_to(tab, F64(rng.below(if turn < 6 { 600 } else { 1_500 })))
+    wells = tab.bounding_boxes(css(".well"))
+    tab.press(if is_slide { "up" } else { "enter" })
+    reason = if is_slide { no_difference } else { out_of_range }
+    expect can_read(tab, device, reason)
+      or (text(tab, ".toast > span") == reason and is_on_screen(tab, device, css(".toast")))
+    expect tab.bounding_boxes(css(".well")) == wells
+    wait(6s)
+  }
+}
+
+test "a search leaves whatever was refused while it ran, and clears what was refused before" {
+  set_time_limit(120s)
+  tab = open_tab("/")
+  tab.click(each("Week", "Year"))
+  lock(tab, ["5c", "10c", "25c", "R$ 2", "R$ 5", "R$ 50"])
+  set_amount(tab, "3000")
+  tab.click("Find a better mix")
+  reason = each("", out_of_range, too_little)
+  if reason != "" {
+    set_amount(tab, if reason == too_little { "40" } else { "3000" })
+  }
+
+  at_first = worths(tab)
+  expect becomes_true(1m, () => worths(tab) != at_first)
+  expect text(tab, ".refusal") == reason
 }
