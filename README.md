@@ -16,6 +16,7 @@ It's written in Stet, and runs in the browser with no server. Stet's pages are e
 - **Type the float** as whole reais from 1 to 2000, such as "1500", "1.500" or "R$ 1.500,00". From a thousand up, a dot may come before the last three digits. "R$" may come first, with or without a space, and ",00" may come last. Spaces at either end don't count. Anything else leaves the drawer as it was, and is told "Enter whole reais, from 1 to 2000." What you type is never rounded.
 - **A new float scales the mix.** Each unlocked compartment's count is multiplied by the new float and divided by the old one, once the locked money is taken off both. It's rounded to the nearest whole note or roll, with a half going up, and goes no higher than the compartment has room for. If those counts don't total the float, it's mostly the notes that take up the difference, as for a slider. If the unlocked compartments held nothing, the extra goes mostly into large notes.
 - **Try several floats in a row,** and each is worked out from the mix and the float that you had before the first. That lasts until something else changes the drawer or a lock, as Undo does, or the page is reloaded. An entry that's refused doesn't end it. Each entry that changes the drawer is one step for Undo.
+- **If a float or a slide is refused,** the reason floats beside the box or the slider. If that has been scrolled off the screen, the reason also comes as a message for a few seconds. It stays until the drawer or a lock is next set, except that a search that was already running leaves it there. A search that's started afterward clears it with its first move.
 - **Undo** takes back one step at a time. Each drag, from press to release, is a step. Key presses on one slider are one step together, until the focus leaves it or a drag begins. A drag or a run of keys that leaves the drawer as it found it is no step.
 - **Read the day.** Each lane is one denomination's level, and each bell is a call for change. Drag across the chart, or press **Play the day**, to see what each customer hands over and gets back.
 - **Read the year.** The panel below has the drawer's calls in each of the 52 weeks and on each day of the week, its calls and fistfuls in all, and how many of the 364 days have no call. Choose a bar to see that week, on the same day. The worst day is the one with the most calls, and the earliest of those that tie. A year with no calls has none.
@@ -39,6 +40,7 @@ The owner has settled these:
 - Entering a float never changes a locked compartment.
 - After several floats in a row, entering the one that you began with gives back the very mix that you began with.
 - Scrolling the page, or touching a note or coin without moving it, never changes the drawer.
+- Whenever a float or a slide is refused, you can see why.
 
 ## What's proved
 
@@ -87,6 +89,7 @@ The rules in this table are proved, in site/src/rules. The owner's rules above a
 - That the year's figures come at all, and what's shown until they do. How smooth the page stays, and what it says if a worker can't be loaded, were tried by hand.
 - Which names look alike (`as_seen`), and the name that a mix gets in place of one that's blank or taken.
 - What a finger does, and only in Chromium's touch emulation, not on a real phone or tablet. A pen, two fingers on one slider and a touch on a gliding page were tried there by hand.
+- Where a refusal's reason is shown, and for how long.
 - "Put it back", dragging, the keys, Undo and storage. That saved mixes outlast a killed browser was tried by hand, and the tests only check where they're kept.
 - The chart's levels, the times of its bells, playback, and all else that the page draws.
 
@@ -120,4 +123,4 @@ site/src/rules has the types and plain functions, site/src/state the vars, and s
 
 The year is worked out in workers, by rules/heavy.stet, which is built as Wasm from the same code that replays a day. In Chromium on a four-core machine, a mix's year takes about 50 ms, 30 saved mixes take a second and a half, and the year's search from the bank's mix takes about 15 seconds. If a worker can't be loaded, the page says so. It keeps trying for the figures, the year's search stops, and all that goes by the week still works.
 
-The page uses Stet's look, data table, tabs, toasts, tooltips, icons and undo. It leaves out the dialog, since a deletion can be put back and needs no question, and shortcuts and list_keys, since the controls already take the keyboard. It leaves out gestures too, which takes a move in any direction for a drag, where a slider has to leave some to the page. Stet has no part for charts here, so the day's chart is SVG, and the year's bars are radio buttons.
+The page uses Stet's look, data table, tabs, toasts, tooltips, floating panel, icons and undo. It leaves out the dialog, since a deletion can be put back and needs no question, and shortcuts and list_keys, since the controls already take the keyboard. It leaves out gestures too, which takes a move in any direction for a drag, where a slider has to leave some to the page. Stet has no part for charts here, so the day's chart is SVG, and the year's bars are radio buttons.

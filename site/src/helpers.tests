@@ -112,9 +112,9 @@ pub table Device | width: Int | height: Int | is_touched: Bool | has_flat_slider
   phone          | 390        | 664         | true             | true
   sideways_phone | 844        | 390         | true             | true
   tablet         | 820        | 1_180       | true             | false
-  narrow_phone | 320 | 568 | true | true
-  laptop | 1_366 | 768 | false | false
-  short_laptop | 1_366 | 650 | false | false
+  narrow_phone   | 320        | 568         | true             | true
+  laptop         | 1_366      | 768         | false            | false
+  short_laptop   | 1_366      | 650         | false            | false
 }
 
 pub fn open_on(device: Device) -> BrowserTab {
@@ -132,8 +132,10 @@ pub fn scroll_to(tab: BrowserTab, depth: F64) {
 }
 
 pub fn is_inside(inner: BoundingBox, outer: BoundingBox) -> Bool {
-  outer.x <= inner.x and inner.x + inner.width <= outer.x + outer.width
-    and outer.y <= inner.y and inner.y + inner.height <= outer.y + outer.height
+  outer.x <= inner.x
+    and inner.x + inner.width <= outer.x + outer.width
+    and outer.y <= inner.y
+    and inner.y + inner.height <= outer.y + outer.height
 }
 
 pub fn is_on_screen(tab: BrowserTab, device: Device, target: Str) -> Bool {

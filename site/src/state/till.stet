@@ -37,8 +37,14 @@ var amount_start: Mix? = none
 
 var history = History<Setup>.new()
 
+// `slider` is the one that was moved, or none for the float's box.
+pub data Refusal { reason: Text, slider: Denomination?, is_from_before_search: Bool = false }
+
 // Why the last thing that was asked for couldn't be done, if it couldn't.
-pub var refusal = ""
+pub var refusal: Refusal? = none
+
+// It tells a refusal from the same one again.
+pub var times_refused = 0
 
 pub live mix = @setup.value.mix
 pub live locked = @setup.value.locked
@@ -58,8 +64,6 @@ pub fn release(kind: Denomination) {
 
 pub fn forget_grab(kind: Denomination) { @grabbed_at.swap_remove(kind) }
 
-pub fn release_all() { @grabbed_at.clear() }
-
 // A drag's step lasts until it's released. Its first move can come before another slider's blur.
 pub fn end_step() {
   if @step_start is some(step) and not @grabbed_at.has(step.kind) { @step_start = none }
@@ -71,7 +75,7 @@ pub fn slide(kind: Denomination, to: Packs) {
 
   // A quick drag can jump back past where it began, which is then the nearest stop that works.
   if @mix.packs_of(kind) != from { _ = try_slide(kind, from, from) }
-  @refusal = "The unlocked compartments can't make up the difference."
+  refuse("The unlocked compartments can't make up the difference.", slider: kind)
 }
 
 fn try_slide(kind: Denomination, from: Packs, to: Packs) -> Bool {
@@ -92,13 +96,13 @@ fn continued(begun: Start?, kind: Denomination) -> Start {
 
 pub fn set_amount(typed: Str) {
   amount = read_amount(typed) else {
-    @refusal = "Enter whole reais, from 1 to 2000."
+    refuse("Enter whole reais, from 1 to 2000.")
     return
   }
 
   start = @amount_start else @mix
   resized = start.with_amount(amount, @locked) else {
-    @refusal = "R$ {amount} can't be made with those compartments locked."
+    refuse("R$ {amount} can't be made with those compartments locked.")
     return
   }
 
@@ -106,13 +110,31 @@ pub fn set_amount(typed: Str) {
   @amount_start = start
 }
 
+fn refuse(reason: Str, slider: Denomination? = none) {
+  @refusal = Refusal { reason, slider }
+  @times_refused += 1
+}
+
 pub fn toggle_lock(kind: Denomination) {
   others = @locked.filter(other => other != kind)
   change_to(Setup { mix: @mix, locked: if @locked.has(kind) { others } else { others + [kind] } })
 }
 
+pub fn begin_search() {
+  // A press whose release was never heard mustn't hold up the search.
+  @grabbed_at.clear()
+  if edit @refusal is some(refusal) { refusal.is_from_before_search = true }
+}
+
+// What's refused while a search runs stays, or it would be gone before it could be read.
+pub fn take_from_search(found: Mix, is_new_step: Bool) {
+  kept = if @refusal?.is_from_before_search == false { @refusal } else { none }
+  adjust(found, is_new_step)
+  @refusal = kept
+}
+
 // Takes a mix that was worked out with the locks in mind, and so keeps them.
-pub fn adjust(adjusted: Mix, is_new_step: Bool = true) {
+fn adjust(adjusted: Mix, is_new_step: Bool = true) {
   change_to(Setup { mix: adjusted, locked: @locked }, is_new_step)
 }
 
@@ -127,7 +149,7 @@ pub fn undo() {
 // Undo mustn't erase what another tab has done, and a refusal was about the drawer that's gone.
 fn forget_history() {
   (@slide_start, @step_start, @amount_start) = (none, none, none)
-  @refusal = ""
+  @refusal = none
   @history.clear()
 }
 
@@ -135,6 +157,6 @@ fn change_to(next: Setup, is_new_step: Bool = true) {
   if is_new_step and next != @setup.value { @history.record(@setup.value) }
   if next != @setup.value { @amount_start = none }
   (@slide_start, @step_start) = (none, none)
-  @refusal = ""
+  @refusal = none
   @setup.set(next)
 }

@@ -14,9 +14,7 @@ const swaps_a_frame = 4
 pub action improve() {
   skip if running
 
-  // A press whose release was never heard mustn't hold up the search.
-  till.release_all()
-
+  till.begin_search()
   if judging.is_by_year { await improve_the_year() } else { await improve_the_week() }
 }
 
@@ -73,7 +71,7 @@ fn is_overruled(left: Mix, locked: [Denomination]) -> Bool {
 
 // A whole search is one step to undo.
 fn put_in_drawer(best: Mix, start: Mix) {
-  if best != till.mix { till.adjust(best, is_new_step: till.mix == start) }
+  if best != till.mix { till.take_from_search(best, is_new_step: till.mix == start) }
 }
 
 fn give_up() {

@@ -70,7 +70,6 @@ h2 {
 
 .hint { margin: 0 0.2rem; color: #b4beb9; font-size: 0.8rem }
 .hint .spinner { width: 1em; height: 1em; margin-right: 0.4em; vertical-align: -0.15em }
-.refusal { color: var(--yellow) }
 
 /* If the drawer grew with the panel beside it, a slider could move under the pointer. */
 @media (width > 66rem) {

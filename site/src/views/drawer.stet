@@ -6,6 +6,7 @@ import ../state/shop
 import ../state/till
 import ../state/tuning
 import ./compartment { Compartment }
+import ./reason { Reason }
 
 pub view Drawer() {
   <section class="drawer dark" aria-label="The opening drawer">
@@ -20,10 +21,8 @@ pub view Drawer() {
     </div>
     <TrayRow title="Notes" kinds={compartments.filter(kind => not kind.is_coin())}/>
     <TrayRow title="Rolls of 20 coins" kinds={compartments.filter(kind => kind.is_coin())}/>
-    <p class="hint" class.refusal={not till.refusal.is_empty()} role="status">
-      if not till.refusal.is_empty() {
-        {till.refusal}
-      } else if tuning.improve.running and judging.is_by_year {
+    <p class="hint" role="status">
+      if tuning.improve.running and judging.is_by_year {
         <span class="spinner" aria-hidden="true"></span>
         "Looking for a mix that's better over the whole year…"
       } else if till.is_unreadable {
@@ -33,6 +32,7 @@ pub view Drawer() {
       }
     </p>
     <Keys/>
+    if till.refusal is some(refusal) { <Reason refusal={refusal}/> }
   </section>
 }
 
