@@ -1,0 +1,36 @@
+// Where the search's closing message is shown.
+import test_tabs { BrowserTab, becomes_true, css }
+import ../helpers { Device, from_the_bank, is_on_screen, open_on, scroll_to, scrolled, worths }
+
+with test_tabs
+
+const search_button = css(".improve")
+
+fn covers(tab: BrowserTab, target: Str) -> Bool {
+  tab.bounding_box(css(".toast")).overlaps(tab.bounding_box(target))
+}
+
+fn is_clear(tab: BrowserTab, device: Device) -> Bool {
+  is_on_screen(tab, device, css(".toast"))
+    and not covers(tab, "Undo")
+    and not covers(tab, search_button)
+}
+
+// How far down the page is scrolled when the search's button is at the foot of the screen.
+fn depth_of_foot(tab: BrowserTab, device: Device) -> F64 {
+  button = tab.bounding_box(search_button)
+  scrolled(tab) + button.y + button.height - F64(device.height)
+}
+
+test "the search's message leaves Undo and its own button clear, at the foot of the screen" {
+  set_time_limit(120s)
+  device = each(Device.laptop, Device.phone)
+  tab = open_on(device)
+  if device == :phone { scroll_to(tab, depth_of_foot(tab, device)) }
+  tab.click("Find a better mix")
+  expect becomes_true(1m, () => tab.is_visible(css(".toast")))
+  expect tab.has_text(css(".toast"), "The week's calls fell from 19 to 7.")
+    and is_clear(tab, device)
+  tab.click("Undo")
+  expect worths(tab) == from_the_bank
+}
