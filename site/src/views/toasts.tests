@@ -1,6 +1,8 @@
 // Where the search's closing message is shown.
-import test_tabs { BrowserTab, becomes_true, css }
-import ../helpers { Device, from_the_bank, is_on_screen, open_on, scroll_to, scrolled, worths }
+import test_tabs { BrowserTab, becomes_true, css, wait }
+import ../helpers {
+  Device, from_the_bank, is_on_screen, open_on, scroll_to, scrolled, set_amount, worths,
+}
 
 with test_tabs
 
@@ -33,4 +35,26 @@ test "the search's message leaves Undo and its own button clear, at the foot of 
     and is_clear(tab, device)
   tab.click("Undo")
   expect worths(tab) == from_the_bank
+}
+
+test "on any screen, scrolled anywhere, the message is seen, and covers neither those nor a reason" {
+  set_time_limit(120s)
+  device = Device.all[each(0..Device.all.size)]
+  tab = open_on(device)
+
+  // With only one mix to try, the search ends at once.
+  set_amount(tab, "1")
+  tab.click("Find a better mix")
+  expect becomes_true(5s, () => tab.is_visible(css(".toast")))
+  tab.type("5c rolls", "0")
+  foot = depth_of_foot(tab, device)
+  for past_foot in -600..=300 by 50 {
+    scroll_to(tab, max(foot + F64(past_foot), 0.0))
+    wait(50ms)
+    expect is_clear(tab, device) and not covers(tab, css(".refusal"))
+  }
+
+  scroll_to(tab, 5_000.0)
+  wait(50ms)
+  expect is_clear(tab, device)
 }
