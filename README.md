@@ -22,7 +22,7 @@ It's written in Stet, and runs in the browser with no server. Stet's pages are e
 - **Read the year.** The panel below has the drawer's calls in each of the 52 weeks and on each day of the week, its calls and fistfuls in all, and how many of the 364 days have no call. Choose a bar to see that week, on the same day. The worst day is the one with the most calls, and the earliest of those that tie. A year with no calls has none.
 - **Save a mix** to rank it. The fewest calls wins, and ties go to the fewest fistfuls, which are change in more than ten pieces. Mixes are kept in your browser.
 - **Judge by** Week or Year. The ranking, the sentence beside "Save mix" and the search go by the week that's shown, or by all 52. On Year, each row also says in how many weeks that mix has fewer calls than the drawer's, the same, and more. The switch starts on Week and is remembered. It isn't a step for Undo, and never changes the drawer.
-- **Find a better mix** swaps money between compartments until no swap helps. The words beside the button say whether it goes by the week or by the year. A swap moves R$ 100, 50, 40, 20, 10, 5 or 2 from one unlocked compartment to another, in whole notes and rolls. What it finds needn't be the best mix of all, and on Week it's fitted to that one week. A search is one step for Undo. It stops, and keeps the best mix so far, if you press "Stop looking", change the drawer or a lock, or move the switch. On Week it also stops if you show another week.
+- **Find a better mix** swaps money between compartments until no swap helps. The words beside the button say whether it goes by the week or by the year. A swap moves R$ 100, 50, 40, 20, 10, 5 or 2 from one unlocked compartment to another, in whole notes and rolls. What it finds needn't be the best mix of all, and on Week it's fitted to that one week. A search is one step for Undo. It stops, and keeps the best mix so far, if you press "Stop looking", change the drawer or a lock, or move the switch. On Week it also stops if you show another week. Its closing message comes at the foot of the screen, wherever you've scrolled. Like any message, it rises clear of Undo, the search's button and a refusal's reason.
 
 The year's figures come a moment late. Until they do, the page says that it's working them out, and shows none of an earlier mix's in their place. You can save, load and delete meanwhile.
 
@@ -89,7 +89,7 @@ The rules in this table are proved, in site/src/rules. The owner's rules above a
 - That the year's figures come at all, and what's shown until they do. How smooth the page stays, and what it says if a worker can't be loaded, were tried by hand.
 - Which names look alike (`as_seen`), and the name that a mix gets in place of one that's blank or taken.
 - What a finger does, and only in Chromium's touch emulation, not on a real phone or tablet. A pen, two fingers on one slider and a touch on a gliding page were tried there by hand.
-- Where a refusal's reason is shown, and for how long.
+- Where a refusal's reason is shown and for how long, and what a message keeps clear of.
 - "Put it back", dragging, the keys, Undo and storage. That saved mixes outlast a killed browser was tried by hand, and the tests only check where they're kept.
 - The chart's levels, the times of its bells, playback, and all else that the page draws.
 

@@ -23,8 +23,8 @@ html, body { background: var(--paper) }
   background: var(--sheet);
 }
 
-/* On the right, a toast would cover the table's buttons. */
-.toasts { --toasts-inset: auto auto 1rem 1rem }
+/* On the right, a toast would cover the table's buttons. views/messages.stet sets --rise. */
+.toasts { --toasts-inset: auto auto var(--rise) 1rem }
 
 /* Each denomination has the color of the real coin or note. */
 .money-coin_5 { --ink: #d98a5f }

@@ -1,9 +1,9 @@
 import site
-import widgets/toasts
 import widgets/tooltips
 import ./views/day { DayPanel }
 import ./views/drawer { Drawer }
 import ./views/judge_switch { JudgeSwitch }
+import ./views/messages { Messages }
 import ./views/standings { Standings }
 import ./views/year { YearPanel }
 
@@ -23,7 +23,7 @@ view Page() {
     <YearPanel/>
     <JudgeSwitch/>
     <Standings/>
-    <toasts.ToastList/>
+    <Messages/>
     <tooltips.Tooltips/>
   </main>
 }
