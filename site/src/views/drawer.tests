@@ -1,6 +1,6 @@
 import random
 import test_tabs { css, open_blank_tab, open_tab }
-import ../helpers { from_the_bank, lock, set_amount, worths }
+import ../helpers { from_the_bank, is_inside, lock, open_on, set_amount, worths }
 import ../rules/mix { Preset }
 import ../rules/plain_amount { draw_entry, plain_amount }
 
@@ -302,4 +302,11 @@ test "a pile is drawn as high as its rolls" {
   two_rolls = tab.bounding_box(css(".compartment.money-coin_5 .pile")).height
   one_roll = tab.bounding_box(css(".compartment.money-coin_10 .pile")).height
   expect one_roll > 5.0 and (two_rolls - 2.0 * one_roll).abs() < 0.1
+}
+
+test "on the narrowest phone, the words by the search's button and on the bank's both fit" {
+  set_time_limit(120s)
+  tab = open_on(:narrow_phone)
+  expect is_inside(tab.bounding_box(css("#goes-by")), tab.bounding_box(css(".drawer")))
+  expect not tab.overflows_horizontally("From the bank")
 }
