@@ -1,6 +1,6 @@
 import random
 import test_tabs { css, open_blank_tab, open_tab }
-import ../helpers { from_the_bank, is_inside, lock, open_on, set_amount, worths }
+import ../helpers { Device, from_the_bank, is_inside, lock, open_on, set_amount, worths }
 import ../rules/mix { Preset }
 import ../rules/plain_amount { draw_entry, plain_amount }
 
@@ -309,4 +309,24 @@ test "on the narrowest phone, the words by the search's button and on the bank's
   tab = open_on(:narrow_phone)
   expect is_inside(tab.bounding_box(css("#goes-by")), tab.bounding_box(css(".drawer")))
   expect not tab.overflows_horizontally("From the bank")
+}
+
+test "from 320 px up, by finger or mouse and during a search, nothing in the drawer spills" {
+  set_time_limit(120s)
+  tab = open_on(each(Device.phone, Device.laptop))
+  tab.click(each("Week", "Year"))
+  set_amount(tab, "2000")
+  if each(false, true) {
+    // The search waits for as long as a slider is held.
+    tab.set_frame_rate(4)
+    tab.click("Find a better mix")
+    tab.fire_event("5c rolls", "pointerdown")
+    expect tab.is_visible("Stop looking")
+  }
+
+  for width in [320, 330, 340, 350, 360, 375, 390, 480, 640, 641, 820, 1_056, 1_057, 1_366] {
+    tab.resize(width, 700)
+    expect not tab.overflows_horizontally(css(".drawer, .drawer :not(.well, .well *)"))
+    expect is_inside(tab.bounding_box(css("#goes-by")), tab.bounding_box(css(".keys")))
+  }
 }
