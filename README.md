@@ -91,6 +91,7 @@ The rules in this table are proved, in site/src/rules. The owner's rules above a
 - What a finger does, and only in Chromium's touch emulation, not on a real phone or tablet. A pen, two fingers on one slider and a touch on a gliding page were tried there by hand.
 - Where a refusal's reason is shown and for how long, and what a message keeps clear of.
 - "Put it back", dragging, the keys, Undo and storage. That saved mixes outlast a killed browser was tried by hand, and the tests only check where they're kept.
+- That the drawer's words fit, at fourteen widths from 320 px up.
 - The chart's levels, the times of its bells, playback, and all else that the page draws.
 
 rules/plain_till.tests is a slow, plain till that shares no code with the real one. The tests compare it with the replay sale by sale, with the weeks' scores that the page tests expect, with every day of one mix's year, and with the drawer that the page shows after each customer of four days. If you change a rule of the till, change it there too, and take the page tests' new figures from it. Their figures for the year came from the owner. rules/plain_amount.tests does the same job for the float's box.

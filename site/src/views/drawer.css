@@ -9,9 +9,10 @@
   color: #f2f4f1;
 }
 
+/* The float's box always has room for four digits. */
 .display {
   display: grid;
-  grid-template-columns: repeat(3, 1fr);
+  grid-template-columns: minmax(4.75rem, 1fr) 1fr 1fr;
   gap: 0.9rem;
   padding: 0.6rem 0.8rem;
   border-radius: 0.6rem;
@@ -57,7 +58,8 @@ h2 {
   padding-inline: 0.2rem;
   background: #4a5450;
   box-shadow: inset 0 1px 0 #fff2, 0 2px 0 #0008;
-  white-space: nowrap;
+  line-height: 1.1;
+  white-space: normal;
 }
 
 /* The words share the button's row, so that they're in view whenever it is. */
