@@ -118,9 +118,15 @@ rules/plain_till.tests is a slow, plain till that shares no code with the real o
 - A browser that's killed keeps the saved mixes, but may lose the last minute's changes to the drawer.
 - The same mix isn't saved twice. "Put it back" saves a deleted mix anew, or says what it's called if it has been saved again meanwhile. Twins that an earlier version saved stay until you delete one.
 
+## Known limits
+
+- The bells of calls that are close together overlap, so one can hide another. The count above the chart has them all.
+- High contrast hides the sliders' wells and the year's bars. Their figures still show.
+- A browser with no WebAssembly can't work out the year, and the page keeps saying that it's trying again. All that goes by the week still works.
+
 ## The code
 
-site/src/rules has the types and plain functions, site/src/state the vars, and site/src/views the markup and its styles. Making change and rebalancing the float are the same search, in rules/search.stet, and rules/proofs has the lemmas that tie it to a mix.
+site/src/rules has the types and plain functions, site/src/state the vars, and site/src/views the markup and its styles. Making change and rebalancing the float are the same search, in rules/search.stet, and rules/proofs has the lemmas that tie it to a mix. The mouse and the keys work the browser's own sliders, and a finger is followed by rules/grip.stet.
 
 The year is worked out in workers, by rules/heavy.stet, which is built as Wasm from the same code that replays a day. In Chromium on a four-core machine, a mix's year takes about 50 ms, 30 saved mixes take a second and a half, and the year's search from the bank's mix takes about 15 seconds. If a worker can't be loaded, the page says so. It keeps trying for the figures, the year's search stops, and all that goes by the week still works.
 
