@@ -5,22 +5,36 @@ import ./rules/money { Denomination }
 
 pub fn text(tab: BrowserTab, selector: Str) -> Text { tab.texts(css(selector)).join(" | ") }
 
-// The reais in each compartment: the five notes and then the five coins, each from the smallest.
-pub fn worths(tab: BrowserTab) -> List<Int> {
-  tab.texts(css(".worth")).map(worth => reais_in(worth))
-}
+// The reais in one roll or note, in the order of `counts`.
+const pack_reais = [1, 2, 5, 10, 20, 2, 5, 10, 20, 50]
 
-fn reais_in(shown: Str) -> Int {
-  shown.replace("R$ ", "").replace(".", "").to_int() else panic("a worth isn't in whole reais")
-}
-
-// The rolls from 5c to R$ 1, and then the notes from R$ 2 to R$ 50.
+// The drawer, as README.md writes a mix: the rolls from 5c to R$ 1, and then the notes from R$ 2 to
+// R$ 50. It also checks the worth that's shown under each count.
 pub fn counts(tab: BrowserTab) -> List<Int> {
-  shown = tab.texts(css(".packs")).map(packs => packs.cut(' ').0.to_int() else panic("no count"))
-  shown[5..] + shown[..5]
+  shown = tab.texts(css(".packs, .worth"))
+  expect shown.size == 20
+
+  // The page has the notes above the coins.
+  var found = List<Int>()
+  for pair in (shown[10..] + shown[..10]).chunks(2) {
+    count = pair[0].cut(' ').0.to_int() else panic("a count comes before its unit")
+    expect pair[1].replace(".", "") == "R$ {count * pack_reais[found.size]}"
+    found.push(count)
+  }
+
+  found
 }
 
-pub const from_the_bank: List<Int> = [16, 15, 40, 40, 50, 2, 2, 5, 10, 20]
+pub fn count_of(tab: BrowserTab, kind: Denomination) -> Int { counts(tab)[Int(kind)] }
+
+// What the compartments add up to, in reais.
+pub fn total(tab: BrowserTab) -> Int {
+  var reais = 0
+  for at, count in counts(tab) { reais += count * pack_reais[at] }
+  reais
+}
+
+pub const from_the_bank: List<Int> = [2, 1, 1, 1, 1, 8, 3, 4, 2, 1]
 
 pub fn set_amount(tab: BrowserTab, reais: Str) {
   tab.type("Float in reais", reais)

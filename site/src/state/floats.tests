@@ -2,7 +2,7 @@
 import random
 import test_tabs { BrowserTab, becomes_true, css, open_tab }
 import ../helpers {
-  counts, from_the_bank, lock, save, set_amount, text, week_calls, worths, year_totals,
+  counts, from_the_bank, lock, save, set_amount, text, total, week_calls, year_totals,
 }
 import ../rules/mix { Mix, Preset, Tray }
 import ../rules/money { Denomination }
@@ -21,7 +21,7 @@ test "a larger float has more of everything, and each entry is one step to undo"
   tab.click("Undo")
   expect counts(tab) == [4, 2, 2, 2, 2, 16, 6, 8, 4, 2]
   tab.click("Undo")
-  expect worths(tab) == from_the_bank and tab.is_disabled("Undo")
+  expect counts(tab) == from_the_bank and tab.is_disabled("Undo")
 }
 
 test "the locked money is taken off both floats" {
@@ -68,7 +68,7 @@ test "floats in a row are worked out from the first mix, even after a refusal" {
   set_amount(tab, "350")
   expect counts(tab) == [4, 2, 2, 2, 2, 16, 6, 8, 4, 1]
   set_amount(tab, "200")
-  expect worths(tab) == from_the_bank
+  expect counts(tab) == from_the_bank
 }
 
 test "a change of lock ends the row" {
@@ -115,9 +115,9 @@ test "what leaves the drawer and the locks as they are doesn't end the row" {
   }
 
   set_amount(tab, "200")
-  expect worths(tab) == from_the_bank
+  expect counts(tab) == from_the_bank
   tab.click("Undo")
-  expect worths(tab).sum() == 1
+  expect total(tab) == 1
   tab.click("Undo")
   expect tab.is_disabled("Undo")
 }

@@ -1,7 +1,7 @@
 import test_tabs { BrowserTab, becomes_true, css, open_blank_tab, open_tab }
 import ../helpers {
-  drag, from_the_bank, lock, open_on_year, ranking, save, set_amount, show_day, text,
-  wait_for_the_year, worths, year_totals,
+  counts, drag, from_the_bank, lock, open_on_year, ranking, save, set_amount, show_day, text,
+  wait_for_the_year, year_totals,
 }
 
 with test_tabs
@@ -14,7 +14,7 @@ test "the switch starts on Week, is remembered, and leaves the drawer and Undo a
   ]
   expect tab.is_checked("Week") and ranking(tab) == by_week
   tab.click("Year")
-  expect worths(tab) == from_the_bank and tab.is_disabled("Undo")
+  expect counts(tab) == from_the_bank and tab.is_disabled("Undo")
   tab.click("Coins first")
   tab.click("Undo")
   expect tab.is_checked("Year") and tab.is_disabled("Undo")

@@ -1,7 +1,7 @@
 import random { Rng }
 import test_tabs { BrowserTab, css, open_blank_tab, open_tab }
 import ../helpers {
-  depth_of, drag, from_the_bank, lock, point_at_stop, stop_of, week_calls, worths,
+  counts, depth_of, drag, from_the_bank, lock, point_at_stop, stop_of, week_calls,
 }
 
 with test_tabs
@@ -11,33 +11,33 @@ test "a slider that's moved and brought back leaves nothing to undo" {
   tab.click("Even split")
   for rolls in ["3", "2"] { tab.type("50c rolls", rolls) }
   tab.click("Undo")
-  expect worths(tab) == from_the_bank
+  expect counts(tab) == from_the_bank
 }
 
 test "a slide whose first move changes nothing can still be undone" {
   tab = open_tab("/")
   tab.click("Even split")
-  even = worths(tab)
+  even = counts(tab)
   tab.fire_event("50c rolls", "input")
   tab.type("50c rolls", "5")
   tab.click("Undo")
-  expect worths(tab) == even
+  expect counts(tab) == even
 }
 
 const fifty_centavos = "50c rolls"
-const with_three_rolls: List<Int> = [16, 15, 40, 20, 50, 2, 2, 5, 30, 20]
+const with_three_rolls: List<Int> = [2, 1, 1, 3, 1, 8, 3, 4, 1, 1]
 
 test "Undo takes back one drag at a time" {
   set_time_limit(120s)
   tab = open_tab("/")
   drag(tab, fifty_centavos, [3])
-  expect worths(tab) == with_three_rolls and week_calls(tab) == "13"
+  expect counts(tab) == with_three_rolls and week_calls(tab) == "13"
   drag(tab, fifty_centavos, [6])
-  expect worths(tab) == [16, 15, 40, 40, 0, 2, 2, 5, 60, 20] and week_calls(tab) == "11"
+  expect counts(tab) == [2, 1, 1, 6, 1, 8, 3, 4, 2, 0] and week_calls(tab) == "11"
   tab.click("Undo")
-  expect worths(tab) == with_three_rolls and week_calls(tab) == "13"
+  expect counts(tab) == with_three_rolls and week_calls(tab) == "13"
   tab.click("Undo")
-  expect worths(tab) == from_the_bank and tab.is_disabled("Undo")
+  expect counts(tab) == from_the_bank and tab.is_disabled("Undo")
 }
 
 test "a drag that ends where it began is no step, but one back to an earlier stop is" {
@@ -46,11 +46,11 @@ test "a drag that ends where it began is no step, but one back to an earlier sto
   drag(tab, fifty_centavos, [3])
   drag(tab, fifty_centavos, [6, 3])
   drag(tab, fifty_centavos, [1])
-  expect worths(tab) == from_the_bank
+  expect counts(tab) == from_the_bank
   tab.click("Undo")
-  expect worths(tab) == with_three_rolls
+  expect counts(tab) == with_three_rolls
   tab.click("Undo")
-  expect worths(tab) == from_the_bank and tab.is_disabled("Undo")
+  expect counts(tab) == from_the_bank and tab.is_disabled("Undo")
 }
 
 test "key presses are one step, until the focus leaves their slider" {
@@ -73,14 +73,14 @@ test "dragging back to the first stop in a later drag puts everything back" {
   set_time_limit(120s)
   tab = open_tab("/")
   for rolls in [3, 4, 12, 2] { drag(tab, "5c rolls", [rolls]) }
-  expect worths(tab) == from_the_bank
+  expect counts(tab) == from_the_bank
 }
 
-// The reais in each compartment, and the names of those that are locked.
-data ShownDrawer { worths: List<Int>, locked: List<Text> }
+// The count in each compartment, and the names of those that are locked.
+data ShownDrawer { counts: List<Int>, locked: List<Text> }
 
 fn shown(tab: BrowserTab) -> ShownDrawer {
-  ShownDrawer { worths: worths(tab), locked: tab.texts(css(".locked .piece")) }
+  ShownDrawer { counts: counts(tab), locked: tab.texts(css(".locked .piece")) }
 }
 
 // The last drawer in the trail is the one that's shown.

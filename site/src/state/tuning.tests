@@ -1,7 +1,7 @@
 import test_tabs { BrowserTab, becomes_true, css, open_tab, wait }
 import ../helpers {
-  from_the_bank, grab, lock, open_on_year, point_at_stop, set_amount, show_day, text, week_calls,
-  worths, year_totals,
+  count_of, counts, from_the_bank, grab, lock, open_on_year, point_at_stop, set_amount, show_day,
+  text, total, week_calls, year_totals,
 }
 
 with test_tabs
@@ -19,9 +19,9 @@ test "the search lowers the calls, keeps the total and the locks, and is one ste
   calls = week_calls(tab)
   expect (calls.to_int() else 19) < 19
   expect tab.has_text(css(".toast"), "fell from 19 to {calls}.")
-  expect worths(tab).sum() == 200 and worths(tab)[2] == 40 and tab.is_disabled("R$ 10 notes")
+  expect total(tab) == 200 and count_of(tab, :note_10) == 4 and tab.is_disabled("R$ 10 notes")
   tab.click("Undo")
-  expect worths(tab) == from_the_bank
+  expect counts(tab) == from_the_bank
 }
 
 test "from the bank's mix, the search gets down to 7 calls and 21 fistfuls" {
@@ -29,9 +29,9 @@ test "from the bank's mix, the search gets down to 7 calls and 21 fistfuls" {
   tab = open_tab("/")
   run_to_the_end(tab)
   expect week_calls(tab) == "7" and tab.screen().contains("With 7 calls and 21 fistfuls")
-  expect worths(tab) == [54, 10, 20, 40, 0, 5, 6, 5, 60, 0]
+  expect counts(tab) == [5, 3, 1, 6, 0, 27, 2, 2, 2, 0]
   tab.click("Undo")
-  expect worths(tab) == from_the_bank and tab.is_disabled("Undo")
+  expect counts(tab) == from_the_bank and tab.is_disabled("Undo")
 }
 
 test "the search is for the week that's shown" {
@@ -63,11 +63,11 @@ test "it gives way to whatever is done meanwhile" {
   set_time_limit(120s)
   tab = open_tab("/")
   tab.click("Find a better mix")
-  expect becomes_true(5s, () => worths(tab) != from_the_bank)
+  expect becomes_true(5s, () => counts(tab) != from_the_bank)
   tab.click(each("Stop looking", "Undo", "Even split", "Lock R$ 2", "Next week", "Year"))
-  stopped_at = worths(tab)
+  stopped_at = counts(tab)
   wait(500ms)
-  expect worths(tab) == stopped_at and tab.is_visible("Find a better mix")
+  expect counts(tab) == stopped_at and tab.is_visible("Find a better mix")
 }
 
 test "after a drag that interrupts it, Undo gives the drawer that was there at the press" {
@@ -76,13 +76,13 @@ test "after a drag that interrupts it, Undo gives the drawer that was there at t
   tab.set_frame_rate(4)
   tab.click("Find a better mix")
   grab(tab, "5c rolls")
-  at_the_press = worths(tab)
+  at_the_press = counts(tab)
   wait(3s)
   point_at_stop(tab, "5c rolls", 12)
   tab.pointer_up()
   expect tab.value("5c rolls") == "12"
   tab.click("Undo")
-  expect worths(tab) == at_the_press
+  expect counts(tab) == at_the_press
 }
 
 test "it goes on after a press that moves nothing" {
@@ -90,16 +90,16 @@ test "it goes on after a press that moves nothing" {
   tab.click("Find a better mix")
   tab.fire_event("5c rolls", "pointerdown")
   wait(1s)
-  expect worths(tab) == from_the_bank
+  expect counts(tab) == from_the_bank
   tab.fire_event("5c rolls", each("pointerup", "pointercancel"))
-  expect becomes_true(5s, () => worths(tab) != from_the_bank)
+  expect becomes_true(5s, () => counts(tab) != from_the_bank)
 }
 
 test "it isn't held up by an earlier press whose release was never heard" {
   tab = open_tab("/")
   tab.fire_event("5c rolls", "pointerdown")
   tab.click("Find a better mix")
-  expect becomes_true(5s, () => worths(tab) != from_the_bank)
+  expect becomes_true(5s, () => counts(tab) != from_the_bank)
 }
 
 test "it isn't held up by a press on a locked slider" {
@@ -110,8 +110,8 @@ test "it isn't held up by a press on a locked slider" {
   tab.click("Find a better mix")
   tab.point_at(css(".locked .well"), 20.0, 50.0)
   tab.pointer_down()
-  at_the_press = worths(tab)
-  expect becomes_true(5s, () => worths(tab) != at_the_press)
+  at_the_press = counts(tab)
+  expect becomes_true(5s, () => counts(tab) != at_the_press)
 }
 
 const looking = "Looking for a mix that's better over the whole year…"
@@ -120,7 +120,7 @@ test "on Year, it goes on through other weeks and days, down to 207 calls, as on
   set_time_limit(4m)
   tab = open_on_year()
   tab.click("Find a better mix")
-  expect becomes_true(5s, () => worths(tab) != from_the_bank)
+  expect becomes_true(5s, () => counts(tab) != from_the_bank)
   tab.click("Next week")
   show_day(tab, :friday)
   wait(100ms)
@@ -128,9 +128,9 @@ test "on Year, it goes on through other weeks and days, down to 207 calls, as on
   expect becomes_true(1m, () => tab.is_visible("Find a better mix"))
   expect tab.is_visible("The year's calls fell from 818 to 207.") and text(tab, ".hint") != looking
   expect year_totals(tab).starts_with("207 | 1564 | ")
-  expect worths(tab) == [90, 15, 0, 0, 0, 5, 10, 30, 30, 20]
+  expect counts(tab) == [5, 5, 6, 3, 1, 45, 3, 0, 0, 0]
   tab.click("Undo")
-  expect worths(tab) == from_the_bank and tab.is_disabled("Undo")
+  expect counts(tab) == from_the_bank and tab.is_disabled("Undo")
 }
 
 test "on Year, it keeps the locks" {
@@ -139,7 +139,7 @@ test "on Year, it keeps the locks" {
   lock(tab, ["R$ 50"])
   run_to_the_end(tab)
   expect year_totals(tab).starts_with("338 | 2488 | ")
-  expect worths(tab)[4] == 50 and tab.is_disabled("R$ 50 notes")
+  expect count_of(tab, :note_50) == 1 and tab.is_disabled("R$ 50 notes")
 }
 
 test "on Year, it says so when it finds nothing" {
@@ -153,24 +153,24 @@ test "on Year, it says so when it finds nothing" {
 fn open_in_mid_search() -> BrowserTab {
   tab = open_on_year()
   tab.click("Find a better mix")
-  expect becomes_true(5s, () => worths(tab) != from_the_bank)
+  expect becomes_true(5s, () => counts(tab) != from_the_bank)
   tab
 }
 
 test "the switch or the button stops the year's search, which leaves a better mix and its figures" {
   set_time_limit(120s)
   tab = open_in_mid_search()
-  stopped_at = worths(tab)
+  stopped_at = counts(tab)
   control = each("Week", "Stop looking")
   tab.click(control)
   wait(2s)
-  expect worths(tab) == stopped_at and tab.is_visible("Find a better mix")
+  expect counts(tab) == stopped_at and tab.is_visible("Find a better mix")
 
   totals = year_totals(tab)
   expect (text(tab, ".totals > :first-child dd").to_int() else 818) < 818
   expect year_totals(open_tab("/")) == totals
   tab.click("Undo")
-  expect worths(tab) == from_the_bank and tab.is_disabled("Undo")
+  expect counts(tab) == from_the_bank and tab.is_disabled("Undo")
   expect tab.is_checked("Week") == (control == "Week")
 }
 
@@ -183,27 +183,27 @@ test "the year's search gives way to whatever is done while a swap is tried" {
     button => tab.click(button)
   }
 
-  stopped_at = worths(tab)
+  stopped_at = counts(tab)
   wait(2s)
-  expect worths(tab) == stopped_at and tab.is_visible("Find a better mix")
+  expect counts(tab) == stopped_at and tab.is_visible("Find a better mix")
 }
 
 test "the year's search waits while a slider is held, and stops only if it's moved" {
   set_time_limit(120s)
   tab = open_in_mid_search()
   tab.fire_event("5c rolls", "pointerdown")
-  at_the_press = worths(tab)
+  at_the_press = counts(tab)
   wait(3s)
-  expect worths(tab) == at_the_press
+  expect counts(tab) == at_the_press
   if each(true, false) {
     tab.fire_event("5c rolls", "pointerup")
-    expect becomes_true(5s, () => worths(tab) != at_the_press)
+    expect becomes_true(5s, () => counts(tab) != at_the_press)
   } else {
     tab.type("5c rolls", "12")
     tab.fire_event("5c rolls", "pointerup")
     wait(2s)
     expect tab.value("5c rolls") == "12" and tab.is_visible("Find a better mix")
     tab.click("Undo")
-    expect worths(tab) == at_the_press
+    expect counts(tab) == at_the_press
   }
 }

@@ -1,5 +1,5 @@
 import test_tabs { open_tab }
-import ../helpers { open_on_year, ranking, save, text, wait_for_the_year, worths, year_totals }
+import ../helpers { counts, open_on_year, ranking, save, text, wait_for_the_year, year_totals }
 
 with test_tabs
 
@@ -39,14 +39,14 @@ test "no row is compared with a mix that has left the drawer" {
 test "mixes can be saved, loaded and deleted while the year is worked out" {
   tab = open_on_year()
   tab.click("Coins first")
-  coins = worths(tab)
+  coins = counts(tab)
   save(tab, "Coins")
   expect text(tab, ".outlook") == "The drawer's mix is saved as “Coins”."
   tab.click("Load The bank's bag")
   tab.click("Delete A bit of everything")
   expect ranking(tab) == ["…, The bank's bag, R$ 200, 3, 818, 1063", "…, Coins, R$ 200, …, …, …"]
   tab.click("Load Coins")
-  expect worths(tab) == coins
+  expect counts(tab) == coins
   tab.click("Delete Coins")
   expect ranking(tab) == ["1, The bank's bag, R$ 200, 3, 818, 1063"]
   expect year_totals(tab) == "209 | 2829 | 278"

@@ -5,15 +5,16 @@ import ../rules/plain_till { plain_calls, plain_day }
 
 with test_tabs
 
-fn counts(tab: BrowserTab) -> Text { tab.texts(css(".lane .count")).join(" ") }
+// The pieces that each lane shows at the playhead, from 5c to R$ 200.
+fn lane_levels(tab: BrowserTab) -> Text { tab.texts(css(".lane .count")).join(" ") }
 
 test "the counts are those of the time that's chosen, starting at the first call" {
   tab = open_friday()
-  expect text(tab, ".clock") == "08:23" and counts(tab) == "38 22 18 18 18 5 1 1 4 4 3 0"
+  expect text(tab, ".clock") == "08:23" and lane_levels(tab) == "38 22 18 18 18 5 1 1 4 4 3 0"
   tab.type("Time of day", "420")
-  expect text(tab, ".clock") == "07:00" and counts(tab) == "40 20 20 20 20 8 3 4 2 1 0 0"
+  expect text(tab, ".clock") == "07:00" and lane_levels(tab) == "40 20 20 20 20 8 3 4 2 1 0 0"
   tab.type("Time of day", "1260")
-  expect counts(tab) == "20 18 16 18 10 3 13 24 11 108 31 2"
+  expect lane_levels(tab) == "20 18 16 18 10 3 13 24 11 108 31 2"
   expect tab.texts(css(".peak")).join(" ") == "40 23 20 21 20 8 16 24 16 108 31 2"
 }
 
@@ -85,7 +86,7 @@ test "after every sale, the page shows the plain till's drawer and its calls" {
   for at, sale in sales {
     minute = purchases[at].minute
     tab.type("Time of day", "{minute}")
-    expect counts(tab) == sale.after.map(count => "{count}").join(" ")
+    expect lane_levels(tab) == sale.after.map(count => "{count}").join(" ")
     expect tab.is_visible("Call at {clock_text(minute)}") == sale.is_call
     expect tab.is_visible("The safe sends") == sale.is_call
   }

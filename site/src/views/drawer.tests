@@ -1,6 +1,8 @@
 import random
 import test_tabs { css, open_blank_tab, open_tab }
-import ../helpers { Device, from_the_bank, is_inside, lock, open_on, set_amount, worths }
+import ../helpers {
+  Device, count_of, counts, from_the_bank, is_inside, lock, open_on, set_amount, slider_of, total,
+}
 import ../rules/mix { Preset }
 import ../rules/plain_amount { draw_entry, plain_amount }
 
@@ -9,7 +11,7 @@ with test_tabs
 test "the drawer opens with R$ 200 from the bank" {
   tab = open_tab("/")
   expect tab.value("Float in reais") == "200"
-  expect worths(tab) == from_the_bank
+  expect counts(tab) == from_the_bank
   expect tab.texts(css(".subtotal")) == ["R$ 161", "R$ 39"]
   expect tab.texts(css(".packs"))[3..7] == ["2 notes", "1 note", "2 rolls", "1 roll"]
 }
@@ -18,17 +20,17 @@ test "a slide is paid for by the large notes, and lasts through a reload" {
   tab = open_tab("/")
   tab.type("50c rolls", "6")
   tab.reload()
-  expect worths(tab) == [16, 15, 40, 40, 0, 2, 2, 5, 60, 20]
+  expect counts(tab) == [2, 1, 1, 6, 1, 8, 3, 4, 2, 0]
 }
 
 test "the float adds up all along a slide, and sliding back puts everything back" {
   tab = open_tab("/")
   for rolls in [3, 4, 5, 12, 0, 1, 2] {
     tab.type("5c rolls", "{rolls}")
-    expect worths(tab)[5] == rolls and worths(tab).sum() == 200
+    expect count_of(tab, :coin_5) == rolls and total(tab) == 200
   }
 
-  expect worths(tab) == from_the_bank
+  expect counts(tab) == from_the_bank
 }
 
 test "a locked compartment holds still until it's unlocked" {
@@ -36,7 +38,7 @@ test "a locked compartment holds still until it's unlocked" {
   tab.click("Lock R$ 50")
   expect tab.is_disabled("R$ 50 notes")
   tab.type("50c rolls", "6")
-  expect worths(tab) == [16, 15, 30, 0, 50, 2, 2, 5, 60, 20]
+  expect counts(tab) == [2, 1, 1, 6, 1, 8, 3, 3, 0, 1]
   tab.click("Lock R$ 50")
   expect not tab.is_disabled("R$ 50 notes")
 }
@@ -46,14 +48,14 @@ test "a lock that's set between two slides holds what it saw" {
   tab.type("50c rolls", "6")
   tab.click("Lock R$ 50")
   tab.type("50c rolls", "1")
-  expect worths(tab)[4] == 0 and worths(tab).sum() == 200
+  expect count_of(tab, :note_50) == 0 and total(tab) == 200
 }
 
 test "a slider that can't move springs back, and says why" {
   tab = open_tab("/")
   lock(tab, ["5c", "10c", "25c", "50c", "R$ 1", "R$ 2", "R$ 5", "R$ 20", "R$ 50"])
   tab.type("R$ 10 notes", "9")
-  expect tab.value("R$ 10 notes") == "4" and worths(tab) == from_the_bank
+  expect tab.value("R$ 10 notes") == "4" and counts(tab) == from_the_bank
   expect tab.is_visible("The unlocked compartments can't make up the difference.")
 }
 
@@ -63,18 +65,18 @@ test "a slider that's dragged between two stops stays on one, and the arrow keys
   set_amount(tab, "210")
 
   // R$ 100 is free, which is two fifties or five twenties. The pointer asks for one fifty.
-  expect worths(tab)[3..5] == [0, 100]
+  expect counts(tab)[8..] == [0, 2]
   well = tab.bounding_box("R$ 50 notes")
   tab.point_at("R$ 50 notes", 20.0, well.height * 0.68)
   tab.pointer_down()
   for nudge in [1.0, 2.0, 3.0] {
     tab.point_at("R$ 50 notes", 20.0, well.height * 0.68 + nudge)
-    expect worths(tab)[3..5] == [100, 0]
+    expect counts(tab)[8..] == [5, 0]
   }
 
   tab.pointer_up()
   tab.press("up")
-  expect worths(tab)[3..5] == [0, 100]
+  expect counts(tab)[8..] == [0, 2]
 }
 
 test "a drag that jumps back past its start, to where no stop works, ends where it began" {
@@ -87,37 +89,37 @@ test "a drag that jumps back past its start, to where no stop works, ends where 
   tab.point_at("R$ 10 notes", 20.0, well.height * 0.5)
   tab.pointer_down()
   tab.point_at("R$ 10 notes", 20.0, well.height - 1.0)
-  expect worths(tab)[2..4] == [0, 100]
+  expect counts(tab)[7..9] == [0, 5]
   tab.point_at("R$ 10 notes", 20.0, 1.0)
   tab.pointer_up()
-  expect worths(tab)[2..4] == [100, 0] and tab.value("R$ 10 notes") == "10"
+  expect counts(tab)[7..9] == [10, 0] and tab.value("R$ 10 notes") == "10"
   expect tab.is_visible("The unlocked compartments can't make up the difference.")
 }
 
 test "a new amount scales the small money too" {
   tab = open_tab("/")
   set_amount(tab, "500")
-  expect worths(tab) == [44, 40, 100, 100, 100, 5, 6, 15, 30, 60]
+  expect counts(tab) == [5, 3, 3, 3, 3, 22, 8, 10, 5, 2]
   expect tab.value("R$ 50 notes") == "2"
 }
 
 test "the largest float adds up, through a slide and each preset" {
   tab = open_tab("/")
   set_amount(tab, "2000")
-  expect worths(tab) == [118, 150, 400, 400, 550, 12, 20, 50, 100, 200]
+  expect counts(tab) == [12, 10, 10, 10, 10, 59, 30, 40, 20, 11]
   expect tab.texts(css(".subtotal")) == ["R$ 1.618", "R$ 382"]
   tab.type("R$ 20 notes", "57")
-  expect worths(tab) == [118, 150, 210, 1_140, 0, 12, 20, 50, 100, 200]
+  expect counts(tab) == [12, 10, 10, 10, 10, 59, 30, 21, 57, 0]
   for preset in ["From the bank", "Even split", "Coins first"] {
     tab.click(preset)
-    expect worths(tab).size == 10 and worths(tab).sum() == 2_000
+    expect counts(tab).size == 10 and total(tab) == 2_000
   }
 }
 
 test "an amount that isn't whole reais in range changes nothing" {
   tab = open_tab("/")
   set_amount(tab, each("", "0", "-5", "2001", "12.5", "lots"))
-  expect worths(tab) == from_the_bank
+  expect counts(tab) == from_the_bank
   tab.press("tab")
   expect tab.value("Float in reais") == "200"
 }
@@ -140,27 +142,27 @@ test "a whole number either becomes the float, or is told the range" {
   )
   set_amount(tab, "{reais}")
   expect tab.is_visible("Enter whole reais, from 1 to 2000.") == not is_allowed
-  expect worths(tab).sum() == if is_allowed { reais } else { 200 }
-  expect tab.value("Float in reais") == "{worths(tab).sum()}"
+  expect total(tab) == if is_allowed { reais } else { 200 }
+  expect tab.value("Float in reais") == "{total(tab)}"
 }
 
 test "the float can be typed as the page writes it" {
   set_time_limit(120s)
   tab = open_tab("/")
   set_amount(tab, each("1500", "1.500", "R$ 1.500", " R$1.500,00 "))
-  expect worths(tab) == [112, 110, 300, 320, 350, 12, 16, 40, 80, 160]
+  expect counts(tab) == [12, 8, 8, 8, 8, 56, 22, 30, 16, 7]
   expect tab.value("R$ 50 notes") == "7" and tab.value("Float in reais") == "1500"
 }
 
 test "the float can have centavos if they're ,00, and a dot from a thousand up" {
   tab = open_tab("/")
   set_amount(tab, "300,00")
-  expect worths(tab) == [28, 25, 60, 60, 50, 3, 4, 10, 20, 40]
+  expect counts(tab) == [3, 2, 2, 2, 2, 14, 5, 6, 3, 1]
   tab.click("Undo")
   set_amount(tab, "2.000")
-  expect worths(tab) == [118, 150, 400, 400, 550, 12, 20, 50, 100, 200]
+  expect counts(tab) == [12, 10, 10, 10, 10, 59, 30, 40, 20, 11]
   set_amount(tab, "1,00")
-  expect worths(tab) == [0, 0, 0, 0, 0, 1, 0, 0, 0, 0]
+  expect counts(tab) == [1, 0, 0, 0, 0, 0, 0, 0, 0, 0]
 }
 
 test "what isn't whole reais in Brazilian money is told the range, and isn't rounded" {
@@ -170,7 +172,7 @@ test "what isn't whole reais in Brazilian money is told the range, and isn't rou
     tab,
     each("1,500", "12,50", "1.50", "300.00", "2.001", "0,00", "lots", "9".repeat(20), ""),
   )
-  expect worths(tab) == from_the_bank and tab.is_disabled("Undo")
+  expect counts(tab) == from_the_bank and tab.is_disabled("Undo")
   expect tab.texts(css(".refusal")) == ["Enter whole reais, from 1 to 2000."]
   tab.press("tab")
   expect tab.value("Float in reais") == "200" and not tab.screen().contains("isn't valid")
@@ -184,16 +186,16 @@ test "in any language, the float becomes just what was typed, or stays and is to
   tab.set_language(language)
   tab.visit("/")
   for _ in 0..20 {
-    (before, typed) = (worths(tab), draw_entry(edit rng))
+    (before, typed) = (counts(tab), draw_entry(edit rng))
     set_amount(tab, typed)
     if plain_amount(typed) is some(reais) {
-      expect worths(tab).sum() == reais and not tab.is_visible(css(".refusal"))
+      expect total(tab) == reais and not tab.is_visible(css(".refusal"))
     } else {
-      expect worths(tab) == before
+      expect counts(tab) == before
       expect tab.texts(css(".refusal")) == ["Enter whole reais, from 1 to 2000."]
     }
 
-    expect tab.value("Float in reais") == "{worths(tab).sum()}"
+    expect tab.value("Float in reais") == "{total(tab)}"
     expect not tab.screen().contains("isn't valid")
   }
 }
@@ -203,23 +205,23 @@ test "an amount that's less than what's locked is refused" {
   tab.click("Lock R$ 50")
   set_amount(tab, each("40", "R$ 40,00"))
   expect tab.is_visible("R$ 40 can't be made with those compartments locked.")
-  expect tab.value("Float in reais") == "200" and worths(tab) == from_the_bank
+  expect tab.value("Float in reais") == "200" and counts(tab) == from_the_bank
 }
 
 test "a stored drawer that doesn't add up is set aside" {
   tab = open_tab("/")
   tab.store(:local, "till", `{"mix":{"amount":200,"packs":[0,0,0,0,0,0,0,0,0,4,0,0]}}`)
-  expect worths(tab)[4] == 200
+  expect count_of(tab, :note_50) == 4
   tab.store(:local, "till", `{"mix":{"amount":200,"packs":[0,0,0,0,0,0,0,0,0,5,0,0]}}`)
   tab.reload()
-  expect worths(tab) == from_the_bank
+  expect counts(tab) == from_the_bank
 }
 
 test "the sliders work when the browser won't save" {
   tab = open_tab("/")
   tab.set_storage_full(true)
   tab.type("50c rolls", "6")
-  expect worths(tab)[8] == 60
+  expect count_of(tab, :coin_50) == 6
 }
 
 test "a preset keeps the amount, and clears the locks" {
@@ -227,7 +229,7 @@ test "a preset keeps the amount, and clears the locks" {
   set_amount(tab, "300")
   tab.click("Lock R$ 50")
   tab.click("Coins first")
-  expect worths(tab) == [4, 0, 0, 0, 0, 12, 24, 60, 80, 120]
+  expect counts(tab) == [12, 12, 12, 8, 6, 2, 0, 0, 0, 0]
   expect not tab.is_disabled("R$ 50 notes")
 }
 
@@ -238,27 +240,23 @@ test "Undo takes back a whole slide at a time, and a preset pressed twice is one
   tab.click("Even split")
   tab.click("Even split")
   tab.click("Undo")
-  expect worths(tab) == [16, 15, 40, 40, 0, 2, 2, 5, 60, 20]
+  expect counts(tab) == [2, 1, 1, 6, 1, 8, 3, 4, 2, 0]
   tab.click("Undo")
-  expect worths(tab) == from_the_bank and tab.is_disabled("Undo")
+  expect counts(tab) == from_the_bank and tab.is_disabled("Undo")
 }
 
-// `place` is the compartment's position in `worths`. With only four, moves often meet a lock.
-table Slider | piece: Str | label: Str    | place: Int {
-  twos       | "R$ 2"     | "R$ 2 notes"  | 0
-  twenties   | "R$ 20"    | "R$ 20 notes" | 3
-  fifties    | "R$ 50"    | "R$ 50 notes" | 4
-  quarters   | "25c"      | "25c rolls"   | 7
-}
+// With only four, moves often meet a lock.
+const moved_kinds: List<Denomination> = [:note_2, :note_20, :note_50, :coin_25]
 
 test "random moves keep the total and the locks, and can all be undone" {
   set_time_limit(120s)
   moves = 20
-  var rng = random.new(each(1..=4)), locked = Set<Slider>()
+  var rng = random.new(each(1..=4)), locked = Set<Denomination>()
   tab = open_tab("/")
   for _ in 0..moves {
-    before = worths(tab)
-    slider = Slider.all[rng.below(Slider.all.size)]
+    (before, total_before) = (counts(tab), total(tab))
+    kind = moved_kinds[rng.below(moved_kinds.size)]
+    slider = slider_of(kind)
     match rng.below(10) {
       0 => {
         tab.click(Preset.all[rng.below(Preset.all.size)].label)
@@ -266,26 +264,25 @@ test "random moves keep the total and the locks, and can all be undone" {
       }
       1..=2 => set_amount(tab, "{rng.between(1, 2_000)}")
       3..=4 => {
-        lock(tab, [slider.piece])
-        if locked.has(slider) { locked.swap_remove(slider) } else { locked.add(slider) }
+        lock(tab, [kind.label])
+        if locked.has(kind) { locked.swap_remove(kind) } else { locked.add(kind) }
       }
-      else => if not tab.is_disabled(slider.label) {
-        most = tab.attribute(slider.label, "max")?.to_int() else panic("a slider has an end")
-        tab.type(slider.label, "{rng.between(0, most)}")
-        expect worths(tab).sum() == before.sum()
+      else => if not tab.is_disabled(slider) {
+        most = tab.attribute(slider, "max")?.to_int() else panic("a slider has an end")
+        tab.type(slider, "{rng.between(0, most)}")
+        expect total(tab) == total_before
       }
     }
 
-    after = worths(tab)
-    expect tab.value("Float in reais") == "{after.sum()}"
-    for held in locked { expect after[held.place] == before[held.place] }
+    expect tab.value("Float in reais") == "{total(tab)}"
+    for held in locked { expect count_of(tab, held) == before[Int(held)] }
   }
 
   for _ in 0..moves {
     if not tab.is_disabled("Undo") { tab.click("Undo") }
   }
 
-  expect worths(tab) == from_the_bank and tab.is_disabled("Undo")
+  expect counts(tab) == from_the_bank and tab.is_disabled("Undo")
 }
 
 test "a change in another tab isn't lost to a slide or an Undo in this one" {
@@ -294,7 +291,7 @@ test "a change in another tab isn't lost to a slide or an Undo in this one" {
   set_amount(open_tab("/"), "300")
   expect tab.is_disabled("Undo")
   tab.type("50c rolls", "3")
-  expect worths(tab).sum() == 300
+  expect total(tab) == 300
 }
 
 test "a pile is drawn as high as its rolls" {

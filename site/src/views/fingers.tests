@@ -2,8 +2,8 @@
 import random { Rng }
 import test_tabs { BoundingBox, BrowserTab, becomes_true, css }
 import ../helpers {
-  Device, Spot, counts, move_finger, piece_of, put_finger, slider_of, far_end, from_the_bank,
-  middle_of_piece, open_on, scrolled, set_amount, stroke, swipe_up, worths, year_totals,
+  Device, Spot, count_of, counts, far_end, from_the_bank, middle_of_piece, move_finger, open_on,
+  piece_of, put_finger, scrolled, set_amount, slider_of, stroke, swipe_up, year_totals,
 }
 import ../rules/mix { compartments }
 import ../rules/money { Denomination }
@@ -11,7 +11,7 @@ import ../rules/money { Denomination }
 with test_tabs
 
 fn is_as_it_opened(tab: BrowserTab) -> Bool {
-  worths(tab) == from_the_bank and tab.is_disabled("Undo")
+  counts(tab) == from_the_bank and tab.is_disabled("Undo")
 }
 
 test "a swipe up from the empty part of a slider only scrolls" {
@@ -64,7 +64,7 @@ test "a swipe and a touch don't end a row of floats" {
   swipe_up(tab, far_end(tab, :coin_25))
   stroke(tab, [middle_of_piece(tab, :note_20)])
   set_amount(tab, "200")
-  expect worths(tab) == from_the_bank
+  expect counts(tab) == from_the_bank
 }
 
 test "a swipe and a touch don't stop a search" {
@@ -116,7 +116,7 @@ test "a finger that doesn't drag a note along its slider changes nothing, and ca
   var rng = random.new(seed)
   tab = open_on(device)
   set_amount(tab, ["40", "300", "2000"][rng.below(3)])
-  before = worths(tab)
+  before = counts(tab)
   for _ in 0..15 {
     kind = compartments[rng.below(compartments.size)]
     (on, off) = (anywhere_on_piece(tab, kind, edit rng), anywhere_off_piece(tab, kind, edit rng))
@@ -135,7 +135,7 @@ test "a finger that doesn't drag a note along its slider changes nothing, and ca
       }
     }
 
-    expect worths(tab) == before and tab.value(slider_of(kind)) == "{counts(tab)[Int(kind)]}"
+    expect counts(tab) == before and tab.value(slider_of(kind)) == "{count_of(tab, kind)}"
     tab.scroll_by(css(".drawer"), 0.0, -1_000.0)
   }
 
@@ -176,7 +176,7 @@ test "wherever a note is held, it goes as far as the finger, and the page stays 
     }
 
     tab.finger_up()
-    if worths(tab) != from_the_bank { tab.click("Undo") }
+    if counts(tab) != from_the_bank { tab.click("Undo") }
     expect is_as_it_opened(tab)
   }
 }

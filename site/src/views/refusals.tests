@@ -3,7 +3,7 @@ import random
 import test_tabs { BrowserTab, becomes_true, css, open_tab, wait }
 import ../helpers {
   Device, counts, far_end, from_the_bank, is_on_screen, lock, middle_of_piece, open_on, scroll_to,
-  scrolled, set_amount, slider_of, stroke, swipe_up, text, worths,
+  scrolled, set_amount, slider_of, stroke, swipe_up, text,
 }
 import ../rules/mix { compartments }
 import ../rules/money { Denomination }
@@ -31,7 +31,7 @@ test "the reason for a refused float can be read from the top of the page" {
   lock(tab, ["R$ 50"])
   set_amount(tab, "40")
   expect can_read(tab, device, too_little) and scrolled(tab) == 0.0
-  expect worths(tab) == from_the_bank
+  expect counts(tab) == from_the_bank
 }
 
 test "so can the reason for a refused slide, and the slider stays where it was" {
@@ -59,7 +59,7 @@ test "the year's search goes on through a touch, a swipe and a refusal, and leav
   expect tab.is_visible("The year's calls fell from 818 to 207.")
   expect can_read(tab, :phone, out_of_range)
   tab.click("Undo")
-  expect worths(tab) == from_the_bank and tab.is_disabled("Undo") and text(tab, ".refusal") == ""
+  expect counts(tab) == from_the_bank and tab.is_disabled("Undo") and text(tab, ".refusal") == ""
 }
 
 test "on any screen, scrolled anywhere, a refusal can be read and shifts no slider" {
@@ -95,7 +95,7 @@ test "a search leaves whatever was refused while it ran, and clears what was ref
     set_amount(tab, if reason == too_little { "40" } else { "3000" })
   }
 
-  at_first = worths(tab)
-  expect becomes_true(1m, () => worths(tab) != at_first)
+  at_first = counts(tab)
+  expect becomes_true(1m, () => counts(tab) != at_first)
   expect text(tab, ".refusal") == reason
 }

@@ -1,6 +1,6 @@
 import json
 import test_tabs { css, open_tab }
-import ../helpers { from_the_bank, ranking, save, set_amount, show_day, text, worths }
+import ../helpers { counts, from_the_bank, ranking, save, set_amount, show_day, text, total }
 import ../rules/mix { Preset }
 import ../rules/shelf { Shelf }
 
@@ -51,10 +51,10 @@ test "loading a mix brings its amount too, and can be undone" {
   tab = open_tab("/")
   set_amount(tab, "350")
   tab.click("Load The bank's bag")
-  expect worths(tab) == from_the_bank and tab.value("Float in reais") == "200"
+  expect counts(tab) == from_the_bank and tab.value("Float in reais") == "200"
   expect tab.is_disabled("Load The bank's bag")
   tab.click("Undo")
-  expect worths(tab).sum() == 350
+  expect total(tab) == 350
 }
 
 test "loading a mix clears the locks" {

@@ -1,7 +1,7 @@
 // Where the search's closing message is shown.
 import test_tabs { BrowserTab, becomes_true, css, wait }
 import ../helpers {
-  Device, from_the_bank, is_on_screen, open_on, scroll_to, scrolled, set_amount, worths,
+  Device, counts, from_the_bank, is_on_screen, open_on, scroll_to, scrolled, set_amount,
 }
 
 with test_tabs
@@ -34,7 +34,7 @@ test "the search's message leaves Undo and its own button clear, at the foot of 
   expect tab.has_text(css(".toast"), "The week's calls fell from 19 to 7.")
     and is_clear(tab, device)
   tab.click("Undo")
-  expect worths(tab) == from_the_bank
+  expect counts(tab) == from_the_bank
 }
 
 test "on any screen, scrolled anywhere, the message is seen, and covers neither those nor a reason" {
