@@ -80,6 +80,16 @@ pub fn save(tab: BrowserTab, name: Str) {
   tab.press("enter")
 }
 
+pub fn wait_for_the_search(tab: BrowserTab) {
+  expect becomes_true(1m, () => tab.is_visible("Find a better mix"))
+  expect not tab.is_visible("Stop looking")
+}
+
+pub fn run_to_the_end(tab: BrowserTab) {
+  tab.click("Find a better mix")
+  wait_for_the_search(tab)
+}
+
 pub fn show_day(tab: BrowserTab, day: Day) {
   tab.click(css("[role=tab]:nth-child({Int(day) + 1})"))
 }
@@ -115,6 +125,9 @@ pub fn ranking(tab: BrowserTab) -> List<Text> {
   lines
 }
 
+// The saved mixes' names, as they're listed.
+pub fn names(tab: BrowserTab) -> List<Text> { tab.texts(css(".wrap strong")) }
+
 pub fn open_on_year() -> BrowserTab {
   tab = open_tab("/")
   tab.click("Year")
@@ -129,6 +142,8 @@ pub table Device | width: Int | height: Int | is_touched: Bool | has_flat_slider
   narrow_phone   | 320        | 568         | true             | true
   laptop         | 1_366      | 768         | false            | false
   short_laptop   | 1_366      | 650         | false            | false
+  small_phone    | 360        | 740         | true             | true
+  touch_laptop   | 1_280      | 800         | true             | false
 }
 
 pub fn open_on(device: Device) -> BrowserTab {

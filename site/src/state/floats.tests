@@ -1,8 +1,10 @@
-// Entering a new float. The figures are the ticket's, or were worked out by hand.
+// Entering a new float. The counts follow by hand from "Entering a float" in README.md, and
+// views/year.tests says how to check a year's figures.
 import random
 import test_tabs { BrowserTab, becomes_true, css, open_tab }
 import ../helpers {
-  counts, from_the_bank, lock, save, set_amount, text, total, week_calls, year_totals,
+  counts, from_the_bank, lock, run_to_the_end, save, set_amount, text, total, week_calls,
+  year_totals,
 }
 import ../rules/mix { Mix, Preset, Tray }
 import ../rules/money { Denomination }
@@ -107,8 +109,8 @@ test "what leaves the drawer and the locks as they are doesn't end the row" {
       expect tab.is_visible("The unlocked compartments can't make up the difference.")
     }
     "search" => {
-      tab.click("Find a better mix")
-      expect becomes_true(1m, () => tab.is_visible("None of the swaps that were tried did better."))
+      run_to_the_end(tab)
+      expect tab.is_visible("None of the swaps that were tried did better.")
     }
     "another tab" => open_tab("/").click("Even split")
     button => tab.click(button)

@@ -1,7 +1,7 @@
-import test_tabs { BrowserTab, becomes_true, css, open_blank_tab, open_tab }
+import test_tabs { css, open_blank_tab, open_tab }
 import ../helpers {
-  counts, drag, from_the_bank, lock, open_on_year, ranking, save, set_amount, show_day, text,
-  wait_for_the_year, year_totals,
+  counts, drag, from_the_bank, lock, names, open_on_year, ranking, run_to_the_end, save, set_amount,
+  show_day, text, wait_for_the_year, year_totals,
 }
 
 with test_tabs
@@ -42,17 +42,14 @@ test "a week and a drawer that an earlier version stored still open" {
   expect year_totals(tab) == "209 | 2829 | 278"
 }
 
-fn names(tab: BrowserTab) -> Text { text(tab, ".wrap strong") }
-
 test "the mix that's found for one week loses over the year" {
   set_time_limit(120s)
   tab = open_tab("/")
-  tab.click("Find a better mix")
-  expect becomes_true(1m, () => tab.is_visible("Find a better mix"))
+  run_to_the_end(tab)
   save(tab, "Week one")
   tab.click("Coins first")
   save(tab, "Coins")
-  expect names(tab) == "Week one | Coins | A bit of everything | The bank's bag"
+  expect names(tab) == ["Week one", "Coins", "A bit of everything", "The bank's bag"]
   tab.click("Year")
   wait_for_the_year(tab)
   expect ranking(tab) == [
@@ -111,7 +108,7 @@ test "on Year, a quick drag ends with the figures and the rank of its last stop"
   drag(tab, "50c rolls", [6, 3])
   expect year_totals(tab).starts_with("651 | 1230 | ")
   expect text(tab, ".outlook") == "With 651 calls and 1230 fistfuls in the year, it would rank #2."
-  expect names(tab) == "A bit of everything | The bank's bag"
+  expect names(tab) == ["A bit of everything", "The bank's bag"]
   expect tab.texts(css(".lead"))[1] == "3 fewer, 6 same, 43 more"
 }
 

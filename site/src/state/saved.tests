@@ -1,9 +1,7 @@
-import test_tabs { BrowserTab, css, open_blank_tab, open_tab }
-import ../helpers { save, set_amount }
+import test_tabs { open_blank_tab, open_tab }
+import ../helpers { names, save, set_amount }
 
 with test_tabs
-
-fn names(tab: BrowserTab) -> List<Text> { tab.texts(css(".wrap strong")).sorted() }
 
 // A test can't kill its browser, so this looks in the one area that Stet brings back afterward.
 test "a mix that has just been saved is kept where it outlasts a crash" {
@@ -23,7 +21,7 @@ test "an earlier version's mixes are kept, and stay deleted once they're deleted
   tab.visit("/")
   save(tab, "New")
   tab.reload()
-  expect names(tab) == ["New", "Old"]
+  expect names(tab).sorted() == ["New", "Old"]
   for name in ["New", "Old"] { tab.click("Delete {name}") }
   tab.reload()
   expect names(tab).is_empty()
@@ -37,7 +35,7 @@ test "two tabs that save and delete in turn keep each other's mixes" {
   set_amount(other, "400")
   save(other, "Other")
   one.click("Delete A bit of everything")
-  expect names(one) == ["One", "Other"] and names(other) == ["One", "Other"]
+  expect names(one).sorted() == ["One", "Other"] and names(other).sorted() == ["One", "Other"]
 }
 
 test "mixes that are saved while the browser is full are stored once it has room" {
@@ -50,7 +48,7 @@ test "mixes that are saved while the browser is full are stored once it has room
   set_amount(tab, "400")
   save(tab, "Two")
   tab.reload()
-  expect names(tab) == ["A bit of everything", "One", "The bank's bag", "Two"]
+  expect names(tab).sorted() == ["A bit of everything", "One", "The bank's bag", "Two"]
 }
 
 const unread_mixes =

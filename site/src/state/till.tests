@@ -1,7 +1,8 @@
 import random { Rng }
-import test_tabs { BrowserTab, css, open_blank_tab, open_tab }
+import test_tabs { BrowserTab, css, open_tab }
 import ../helpers {
-  counts, depth_of, drag, from_the_bank, lock, point_at_stop, stop_of, week_calls,
+  Spot, counts, depth_of, drag, from_the_bank, lock, middle_of_piece, move_finger, open_on,
+  point_at_stop, put_finger, slider_of, stop_of, week_calls,
 }
 
 with test_tabs
@@ -155,10 +156,10 @@ fn drag_by_mouse(tab: BrowserTab, slider: Str, edit rng: Rng) {
 }
 
 // Unlike the mouse, a finger leaves the focus where it was.
-fn drag_by_finger(tab: BrowserTab, slider: Str, edit rng: Rng) {
-  middle = tab.bounding_box(slider).width / 2.0
-  tab.finger_down(slider, middle, depth_of(tab, slider, stop_of(tab, slider)))
-  tab.finger_move(slider, middle, depth_of(tab, slider, (stop_of(tab, slider) + 3) % 10))
+fn drag_by_finger(tab: BrowserTab, kind: Denomination, edit rng: Rng) {
+  (slider, note) = (slider_of(kind), middle_of_piece(tab, kind))
+  put_finger(tab, note)
+  move_finger(tab, Spot { ..note, y: depth_of(tab, slider, (stop_of(tab, slider) + 3) % 10) })
   if rng.below(2) == 0 { tab.finger_up() } else { tab.cancel_touch() }
 }
 
@@ -167,21 +168,20 @@ type Gesture = mouse | finger | key | leave | undo
 test "Undo goes back through the drawer that each drag and each run of keys left" {
   set_time_limit(120s)
   var rng = random.new(each(1..=4))
-  tab = open_blank_tab()
-  tab.add_touch_screen()
-  tab.visit("/")
+  tab = open_on(:touch_laptop)
 
   // The first `settled` drawers are from steps that have ended.
   var trail: List<ShownDrawer> = [shown(tab)], settled = 1, keyed_slider = ""
   gestures: List<Gesture> = [:mouse, :mouse, :finger, :key, :key, :key, :key, :leave, :undo]
   for _ in 0..20 {
     gesture = gestures[rng.below(gestures.size)]
-    slider = if rng.below(4) == 0 { "5c rolls" } else { fifty_centavos }
+    kind: Denomination = if rng.below(4) == 0 { :coin_5 } else { :coin_50 }
+    slider = slider_of(kind)
     if gesture != :key or slider != keyed_slider { settled = trail.size }
     keyed_slider = if gesture == :key { slider } else { "" }
     match gesture {
       :mouse => drag_by_mouse(tab, slider, edit rng)
-      :finger => drag_by_finger(tab, slider, edit rng)
+      :finger => drag_by_finger(tab, kind, edit rng)
       :key => tab.press_in(slider, ["up", "down"][rng.below(2)])
       :leave => tab.focus("Float in reais")
       :undo => if trail.size > 1 {

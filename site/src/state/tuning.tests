@@ -1,15 +1,10 @@
 import test_tabs { BrowserTab, becomes_true, css, open_tab, wait }
 import ../helpers {
-  count_of, counts, from_the_bank, grab, lock, open_on_year, point_at_stop, set_amount, show_day,
-  text, total, week_calls, year_totals,
+  count_of, counts, from_the_bank, grab, lock, open_on_year, point_at_stop, run_to_the_end,
+  set_amount, show_day, text, total, wait_for_the_search, week_calls, year_totals,
 }
 
 with test_tabs
-
-fn run_to_the_end(tab: BrowserTab) {
-  tab.click("Find a better mix")
-  expect becomes_true(1m, () => tab.is_visible("Find a better mix"))
-}
 
 test "the search lowers the calls, keeps the total and the locks, and is one step to undo" {
   set_time_limit(120s)
@@ -125,7 +120,7 @@ test "on Year, it goes on through other weeks and days, down to 207 calls, as on
   show_day(tab, :friday)
   wait(100ms)
   expect text(tab, ".hint") == looking
-  expect becomes_true(1m, () => tab.is_visible("Find a better mix"))
+  wait_for_the_search(tab)
   expect tab.is_visible("The year's calls fell from 818 to 207.") and text(tab, ".hint") != looking
   expect year_totals(tab).starts_with("207 | 1564 | ")
   expect counts(tab) == [5, 5, 6, 3, 1, 45, 3, 0, 0, 0]

@@ -1,9 +1,10 @@
 // What a finger does to the drawer's sliders.
 import random { Rng }
-import test_tabs { BoundingBox, BrowserTab, becomes_true, css }
+import test_tabs { BoundingBox, BrowserTab, css }
 import ../helpers {
   Device, Spot, count_of, counts, far_end, from_the_bank, middle_of_piece, move_finger, open_on,
-  piece_of, put_finger, scrolled, set_amount, slider_of, stroke, swipe_up, year_totals,
+  piece_of, put_finger, scrolled, set_amount, slider_of, stroke, swipe_up, wait_for_the_search,
+  year_totals,
 }
 import ../rules/mix { compartments }
 import ../rules/money { Denomination }
@@ -76,7 +77,7 @@ test "a swipe and a touch don't stop a search" {
   swipe_up(tab, far_end(tab, :note_20))
   expect tab.is_visible("Stop looking")
   tab.set_frame_rate(60)
-  expect becomes_true(1m, () => not tab.is_visible("Stop looking"))
+  wait_for_the_search(tab)
   expect counts(tab) == [5, 3, 1, 6, 0, 27, 2, 2, 2, 0]
   tab.click("Undo")
   expect is_as_it_opened(tab)

@@ -3,7 +3,7 @@ import random
 import test_tabs { BrowserTab, becomes_true, css, open_tab, wait }
 import ../helpers {
   Device, counts, far_end, from_the_bank, is_on_screen, lock, middle_of_piece, open_on, scroll_to,
-  scrolled, set_amount, slider_of, stroke, swipe_up, text,
+  scrolled, set_amount, slider_of, stroke, swipe_up, text, wait_for_the_search,
 }
 import ../rules/mix { compartments }
 import ../rules/money { Denomination }
@@ -54,7 +54,7 @@ test "the year's search goes on through a touch, a swipe and a refusal, and leav
   swipe_up(tab, far_end(tab, :note_20))
   set_amount(tab, "12,5")
   expect tab.is_visible("Stop looking")
-  expect becomes_true(1m, () => not tab.is_visible("Stop looking"))
+  wait_for_the_search(tab)
   expect counts(tab) == [5, 5, 6, 3, 1, 45, 3, 0, 0, 0]
   expect tab.is_visible("The year's calls fell from 818 to 207.")
   expect can_read(tab, :phone, out_of_range)

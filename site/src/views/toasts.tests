@@ -1,7 +1,8 @@
 // Where the search's closing message is shown.
 import test_tabs { BrowserTab, becomes_true, css, wait }
 import ../helpers {
-  Device, counts, from_the_bank, is_on_screen, open_on, scroll_to, scrolled, set_amount,
+  Device, counts, from_the_bank, is_on_screen, open_on, run_to_the_end, scroll_to, scrolled,
+  set_amount,
 }
 
 with test_tabs
@@ -29,8 +30,7 @@ test "the search's message leaves Undo and its own button clear, at the foot of 
   device = each(Device.laptop, Device.phone)
   tab = open_on(device)
   if device == :phone { scroll_to(tab, depth_of_foot(tab, device)) }
-  tab.click("Find a better mix")
-  expect becomes_true(1m, () => tab.is_visible(css(".toast")))
+  run_to_the_end(tab)
   expect tab.has_text(css(".toast"), "The week's calls fell from 19 to 7.")
     and is_clear(tab, device)
   tab.click("Undo")

@@ -1,5 +1,5 @@
-import test_tabs { BrowserTab, css, open_blank_tab, open_tab, wait }
-import ../helpers { shown_day, text, wait_for_the_year, week_calls, year_totals }
+import test_tabs { BrowserTab, css, open_tab, wait }
+import ../helpers { open_on, shown_day, text, wait_for_the_year, week_calls, year_totals }
 
 with test_tabs
 
@@ -55,10 +55,7 @@ test "the bars are as tall as their calls, and the arrow keys go through them" {
 
 test "on a phone, a finger can choose a week that has no calls" {
   set_time_limit(120s)
-  tab = open_blank_tab()
-  tab.add_touch_screen()
-  tab.resize(360, 740)
-  tab.visit("/")
+  tab = open_on(:small_phone)
   tab.click("Coins first")
 
   // A test scrolls in no time, and the page drops a second press that comes at once in one place.

@@ -1,4 +1,5 @@
-// The figures are the ticket's. rules/year.tests compares a whole year with the plain till.
+// The page tests' figures for a year were worked out apart from this program. To check one, put the
+// mix through the plain till's 364 days, as rules/year.tests does for "Coins first".
 import test_tabs { css, open_tab, wait }
 import ../helpers { set_amount, shown_day, text, year_totals }
 
