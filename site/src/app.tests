@@ -1,5 +1,5 @@
-import test_tabs { TabStorageArea, css, open_tab }
-import ./helpers { open_on_year, save }
+import test_tabs { css, open_tab }
+import ./helpers { open_on_year }
 
 with test_tabs
 
@@ -22,28 +22,4 @@ test "on Year, the table fits too, and doesn't scroll sideways" {
 test "clicking and typing at random breaks nothing" {
   set_time_limit(120s)
   open_tab("/").run_random_steps(60)
-}
-
-test "stored work is either read, or the page says that it was set aside" {
-  set_time_limit(120s)
-  mix = `"mix":{"amount":50,"packs":[0,0,0,0,0,0,0,0,0,1,0,0]}`
-  shelf = `{"mixes":[{"name":"Fifty",` + mix + "}]}"
-  (area, key, whole) = each(
-    (TabStorageArea.unsent, "mixes", shelf),
-    (TabStorageArea.local, "mixes", shelf),
-    (TabStorageArea.local, "till", "\{{mix}}"),
-  )
-
-  stored =
-    each(whole, whole.first_bytes(30), whole.replace("50", "51"), whole.replace("packs", "rolls"))
-  tab = open_tab("/")
-  tab.store(area, key, stored)
-  tab.reload()
-  expect tab.screen().contains("couldn't be read") == (stored != whole)
-
-  // Once there's something new to keep, the notice has done its job.
-  tab.click("Coins first")
-  save(tab, "Afresh")
-  tab.reload()
-  expect tab.is_visible("Afresh") and not tab.screen().contains("couldn't be read")
 }

@@ -1,15 +1,128 @@
 // Entering a new float. The counts follow by hand from "Entering a float" in README.md, and
 // views/year.tests says how to check a year's figures.
 import random
-import test_tabs { BrowserTab, becomes_true, css, open_tab }
+import test_tabs { BrowserTab, becomes_true, css, open_blank_tab, open_tab }
 import ../helpers {
   counts, from_the_bank, lock, run_to_the_end, save, set_amount, text, total, week_calls,
   year_totals,
 }
 import ../rules/mix { Mix, Preset, Tray }
 import ../rules/money { Denomination }
+import ../rules/plain_amount { draw_entry, plain_amount }
 
 with test_tabs
+
+test "the float can be typed as the page writes it" {
+  set_time_limit(120s)
+  tab = open_tab("/")
+  set_amount(tab, each("1500", "1.500", "R$ 1.500", " R$1.500,00 "))
+  expect counts(tab) == [12, 8, 8, 8, 8, 56, 22, 30, 16, 7]
+  expect tab.value("R$ 50 notes") == "7" and tab.value("Float in reais") == "1500"
+}
+
+test "the float can have centavos if they're ,00, and a dot from a thousand up" {
+  tab = open_tab("/")
+  set_amount(tab, "300,00")
+  expect counts(tab) == [3, 2, 2, 2, 2, 14, 5, 6, 3, 1]
+  tab.click("Undo")
+  set_amount(tab, "2.000")
+  expect counts(tab) == [12, 10, 10, 10, 10, 59, 30, 40, 20, 11]
+  set_amount(tab, "1,00")
+  expect counts(tab) == [1, 0, 0, 0, 0, 0, 0, 0, 0, 0]
+}
+
+test "an amount that isn't whole reais in range changes nothing" {
+  tab = open_tab("/")
+  set_amount(tab, each("", "0", "-5", "2001", "12.5", "lots"))
+  expect counts(tab) == from_the_bank
+  tab.press("tab")
+  expect tab.value("Float in reais") == "200"
+}
+
+test "an amount that's too large is told the limit" {
+  tab = open_tab("/")
+  set_amount(tab, "2500")
+  expect tab.screen().contains("Enter whole reais, from 1 to 2000.")
+}
+
+test "a whole number either becomes the float, or is told the range" {
+  tab = open_tab("/")
+  (reais, is_allowed) = each(
+    (-1, false),
+    (0, false),
+    (1, true),
+    (2_000, true),
+    (2_001, false),
+    (Int.max_value(), false),
+  )
+  set_amount(tab, "{reais}")
+  expect tab.is_visible("Enter whole reais, from 1 to 2000.") == not is_allowed
+  expect total(tab) == if is_allowed { reais } else { 200 }
+  expect tab.value("Float in reais") == "{total(tab)}"
+}
+
+test "what isn't whole reais in Brazilian money is told the range, and isn't rounded" {
+  set_time_limit(120s)
+  tab = open_tab("/")
+  set_amount(
+    tab,
+    each("1,500", "12,50", "1.50", "300.00", "2.001", "0,00", "lots", "9".repeat(20), ""),
+  )
+  expect counts(tab) == from_the_bank and tab.is_disabled("Undo")
+  expect tab.texts(css(".refusal")) == ["Enter whole reais, from 1 to 2000."]
+  tab.press("tab")
+  expect tab.value("Float in reais") == "200" and not tab.screen().contains("isn't valid")
+}
+
+test "in any language, the float becomes just what was typed, or stays and is told the range" {
+  set_time_limit(120s)
+  (language, seed) = each(("en-US", 1), ("pt-BR", 2))
+  var rng = random.new(seed)
+  tab = open_blank_tab()
+  tab.set_language(language)
+  tab.visit("/")
+  for _ in 0..20 {
+    (before, typed) = (counts(tab), draw_entry(edit rng))
+    set_amount(tab, typed)
+    if plain_amount(typed) is some(reais) {
+      expect total(tab) == reais and not tab.is_visible(css(".refusal"))
+    } else {
+      expect counts(tab) == before
+      expect tab.texts(css(".refusal")) == ["Enter whole reais, from 1 to 2000."]
+    }
+
+    expect tab.value("Float in reais") == "{total(tab)}"
+    expect not tab.screen().contains("isn't valid")
+  }
+}
+
+test "an amount that's less than what's locked is refused" {
+  tab = open_tab("/")
+  tab.click("Lock R$ 50")
+  set_amount(tab, each("40", "R$ 40,00"))
+  expect tab.is_visible("R$ 40 can't be made with those compartments locked.")
+  expect tab.value("Float in reais") == "200" and counts(tab) == from_the_bank
+}
+
+test "a new amount scales the small money too" {
+  tab = open_tab("/")
+  set_amount(tab, "500")
+  expect counts(tab) == [5, 3, 3, 3, 3, 22, 8, 10, 5, 2]
+  expect tab.value("R$ 50 notes") == "2"
+}
+
+test "the largest float adds up, through a slide and each preset" {
+  tab = open_tab("/")
+  set_amount(tab, "2000")
+  expect counts(tab) == [12, 10, 10, 10, 10, 59, 30, 40, 20, 11]
+  expect tab.texts(css(".subtotal")) == ["R$ 1.618", "R$ 382"]
+  tab.type("R$ 20 notes", "57")
+  expect counts(tab) == [12, 10, 10, 10, 10, 59, 30, 21, 57, 0]
+  for preset in ["From the bank", "Even split", "Coins first"] {
+    tab.click(preset)
+    expect counts(tab).size == 10 and total(tab) == 2_000
+  }
+}
 
 test "a larger float has more of everything, and each entry is one step to undo" {
   set_time_limit(120s)

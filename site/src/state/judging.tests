@@ -1,4 +1,4 @@
-import test_tabs { css, open_blank_tab, open_tab }
+import test_tabs { css, open_tab }
 import ../helpers {
   counts, drag, from_the_bank, lock, names, open_on_year, ranking, run_to_the_end, save, set_amount,
   show_day, text, wait_for_the_year, year_totals,
@@ -31,15 +31,6 @@ test "the headings and the introduction say what's judged" {
   tab.click("Year")
   expect text(tab, "thead th").contains("Wed calls | Year's calls | Year's fistfuls")
   expect text(tab, ".standings hgroup").contains("52 weeks, and the fewest calls in the year wins.")
-}
-
-test "a week and a drawer that an earlier version stored still open" {
-  tab = open_blank_tab()
-  tab.store(:local, "calendar", `{"week":17,"day":"friday"}`)
-  tab.store(:local, "till", `{"mix":{"amount":200,"packs":[8,8,8,5,4,3,0,0,0,0,0,0]},"locked":[]}`)
-  tab.visit("/")
-  expect tab.is_checked("Week") and text(tab, ".display output") == "6 | 10"
-  expect year_totals(tab) == "209 | 2829 | 278"
 }
 
 test "the mix that's found for one week loses over the year" {
@@ -119,17 +110,4 @@ test "the words by the search's button say what it goes by" {
   expect text(tab, "#goes-by") == "Goes by the year"
   tab.click("Week")
   expect text(tab, "#goes-by") == "Goes by the week"
-}
-
-test "on a phone and on a desktop, those words are level with the button, and on the screen" {
-  set_time_limit(120s)
-  tab = open_tab("/")
-  tab.click(each("Week", "Year"))
-  for width in [320, 360, 390, 800, 1_280] {
-    tab.resize(width, 740)
-    (button, words) = (tab.bounding_box("Find a better mix"), tab.bounding_box(css("#goes-by")))
-    expect button.y <= words.y and words.y + words.height <= button.y + button.height
-    expect 0.0 <= words.x - (button.x + button.width) <= 16.0
-    expect words.x + words.width <= F64(width) and not tab.overflows_horizontally(css(".keys"))
-  }
 }

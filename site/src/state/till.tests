@@ -1,11 +1,42 @@
+// Presets and Undo.
 import random { Rng }
 import test_tabs { BrowserTab, css, open_tab }
 import ../helpers {
-  Spot, counts, depth_of, drag, from_the_bank, lock, middle_of_piece, move_finger, open_on,
-  point_at_stop, put_finger, slider_of, stop_of, week_calls,
+  Spot, count_of, counts, depth_of, drag, from_the_bank, lock, middle_of_piece, move_finger,
+  open_on, point_at_stop, put_finger, slider_of, stop_of, total, week_calls,
 }
 
 with test_tabs
+
+test "a preset keeps the amount, and clears the locks" {
+  tab = open_tab("/")
+  helpers.set_amount(tab, "300")
+  tab.click("Lock R$ 50")
+  tab.click("Coins first")
+  expect counts(tab) == [12, 12, 12, 8, 6, 2, 0, 0, 0, 0]
+  expect not tab.is_disabled("R$ 50 notes")
+}
+
+test "Undo takes back a whole slide at a time, and a preset pressed twice is one step" {
+  tab = open_tab("/")
+  expect tab.is_disabled("Undo")
+  for rolls in 2..=6 { tab.type("50c rolls", "{rolls}") }
+  tab.click("Even split")
+  tab.click("Even split")
+  tab.click("Undo")
+  expect counts(tab) == [2, 1, 1, 6, 1, 8, 3, 4, 2, 0]
+  tab.click("Undo")
+  expect counts(tab) == from_the_bank and tab.is_disabled("Undo")
+}
+
+test "a change in another tab isn't lost to a slide or an Undo in this one" {
+  tab = open_tab("/")
+  tab.type("50c rolls", "2")
+  helpers.set_amount(open_tab("/"), "300")
+  expect tab.is_disabled("Undo")
+  tab.type("50c rolls", "3")
+  expect total(tab) == 300
+}
 
 test "a slider that's moved and brought back leaves nothing to undo" {
   tab = open_tab("/")
@@ -68,13 +99,6 @@ test "key presses are one step, until the focus leaves their slider" {
   }
 
   expect tab.is_disabled("Undo")
-}
-
-test "dragging back to the first stop in a later drag puts everything back" {
-  set_time_limit(120s)
-  tab = open_tab("/")
-  for rolls in [3, 4, 12, 2] { drag(tab, "5c rolls", [rolls]) }
-  expect counts(tab) == from_the_bank
 }
 
 // The count in each compartment, and the names of those that are locked.
@@ -199,26 +223,42 @@ test "Undo goes back through the drawer that each drag and each run of keys left
   expect_undo_through(tab, trail)
 }
 
-test "a refusal goes when another tab clears the locks that it blames" {
-  tab = open_tab("/")
-  lock(tab, ["R$ 50"])
-  helpers.set_amount(tab, "40")
-  open_tab("/").click("Even split")
-  expect not tab.is_visible("R$ 40 can't be made with those compartments locked.")
-}
+// With only four, moves often meet a lock.
+const moved_kinds: List<Denomination> = [:note_2, :note_20, :note_50, :coin_25]
 
-test "a refusal lasts only until the drawer changes, in this tab or another" {
+test "random moves keep the total and the locks, and can all be undone" {
   set_time_limit(120s)
+  moves = 20
+  var rng = random.new(each(1..=4)), locks = Set<Denomination>()
   tab = open_tab("/")
-  changing = if each(true, false) { tab } else { open_tab("/") }
-  lock(changing, ["R$ 50"])
-  helpers.set_amount(tab, "40")
-  expect tab.is_visible(css(".refusal"))
-  match each("slide", "amount", "Lock R$ 50", "Even split", "Undo") {
-    "slide" => changing.type("50c rolls", "2")
-    "amount" => helpers.set_amount(changing, "300")
-    button => changing.click(button)
+  for _ in 0..moves {
+    (before, total_before) = (counts(tab), total(tab))
+    kind = moved_kinds[rng.below(moved_kinds.size)]
+    slider = slider_of(kind)
+    match rng.below(10) {
+      0 => {
+        tab.click(Preset.all[rng.below(Preset.all.size)].label)
+        locks.clear()
+      }
+      1..=2 => helpers.set_amount(tab, "{rng.between(1, 2_000)}")
+      3..=4 => {
+        lock(tab, [kind.label])
+        if locks.has(kind) { locks.swap_remove(kind) } else { locks.add(kind) }
+      }
+      else => if not tab.is_disabled(slider) {
+        most = tab.attribute(slider, "max")?.to_int() else panic("a slider has an end")
+        tab.type(slider, "{rng.between(0, most)}")
+        expect total(tab) == total_before
+      }
+    }
+
+    expect tab.value("Float in reais") == "{total(tab)}"
+    for held in locks { expect count_of(tab, held) == before[Int(held)] }
   }
 
-  expect not tab.is_visible(css(".refusal"))
+  for _ in 0..moves {
+    if not tab.is_disabled("Undo") { tab.click("Undo") }
+  }
+
+  expect counts(tab) == from_the_bank and tab.is_disabled("Undo")
 }

@@ -99,3 +99,27 @@ test "a search leaves whatever was refused while it ran, and clears what was ref
   expect becomes_true(1m, () => counts(tab) != at_first)
   expect text(tab, ".refusal") == reason
 }
+
+test "a refusal goes when another tab clears the locks that it blames" {
+  tab = open_tab("/")
+  lock(tab, ["R$ 50"])
+  set_amount(tab, "40")
+  open_tab("/").click("Even split")
+  expect not tab.is_visible("R$ 40 can't be made with those compartments locked.")
+}
+
+test "a refusal lasts only until the drawer changes, in this tab or another" {
+  set_time_limit(120s)
+  tab = open_tab("/")
+  changing = if each(true, false) { tab } else { open_tab("/") }
+  lock(changing, ["R$ 50"])
+  set_amount(tab, "40")
+  expect tab.is_visible(css(".refusal"))
+  match each("slide", "amount", "Lock R$ 50", "Even split", "Undo") {
+    "slide" => changing.type("50c rolls", "2")
+    "amount" => set_amount(changing, "300")
+    button => changing.click(button)
+  }
+
+  expect not tab.is_visible(css(".refusal"))
+}
