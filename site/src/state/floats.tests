@@ -12,6 +12,8 @@ import ../rules/plain_amount { draw_entry, plain_amount }
 
 with test_tabs
 
+const out_of_range = "Enter whole reais, from 1 to 2000."
+
 test "the float can be typed as the page writes it" {
   set_time_limit(120s)
   tab = open_tab("/")
@@ -31,45 +33,26 @@ test "the float can have centavos if they're ,00, and a dot from a thousand up" 
   expect counts(tab) == [1, 0, 0, 0, 0, 0, 0, 0, 0, 0]
 }
 
-test "an amount that isn't whole reais in range changes nothing" {
+test "the smallest float and the largest are both taken" {
   tab = open_tab("/")
-  set_amount(tab, each("", "0", "-5", "2001", "12.5", "lots"))
-  expect counts(tab) == from_the_bank
-  tab.press("tab")
-  expect tab.value("Float in reais") == "200"
-}
-
-test "an amount that's too large is told the limit" {
-  tab = open_tab("/")
-  set_amount(tab, "2500")
-  expect tab.screen().contains("Enter whole reais, from 1 to 2000.")
-}
-
-test "a whole number either becomes the float, or is told the range" {
-  tab = open_tab("/")
-  (reais, is_allowed) = each(
-    (-1, false),
-    (0, false),
-    (1, true),
-    (2_000, true),
-    (2_001, false),
-    (Int.max_value(), false),
-  )
+  reais = each(1, 2_000)
   set_amount(tab, "{reais}")
-  expect tab.is_visible("Enter whole reais, from 1 to 2000.") == not is_allowed
-  expect total(tab) == if is_allowed { reais } else { 200 }
-  expect tab.value("Float in reais") == "{total(tab)}"
+  expect not tab.is_visible(out_of_range)
+  expect total(tab) == reais and tab.value("Float in reais") == "{reais}"
 }
 
-test "what isn't whole reais in Brazilian money is told the range, and isn't rounded" {
+test "what isn't whole reais from 1 to 2000 changes nothing, and is told the range" {
   set_time_limit(120s)
+  too_small: List<Text> = ["0", "0,00", "-1", "-5"]
+  too_large: List<Text> = ["2001", "2.001", "2500", "{Int.max_value()}", "9".repeat(20)]
+  not_whole_reais: List<Text> = ["", "lots", "12.5", "12,50", "1.50", "1,500", "300.00"]
+  entries = too_small + too_large + not_whole_reais
+
   tab = open_tab("/")
-  set_amount(
-    tab,
-    each("1,500", "12,50", "1.50", "300.00", "2.001", "0,00", "lots", "9".repeat(20), ""),
-  )
+  set_amount(tab, entries[each(0..entries.size)])
   expect counts(tab) == from_the_bank and tab.is_disabled("Undo")
-  expect tab.texts(css(".refusal")) == ["Enter whole reais, from 1 to 2000."]
+  expect tab.texts(css(".refusal")) == [out_of_range] and tab.is_visible(out_of_range)
+  expect tab.value("Float in reais") == "200"
   tab.press("tab")
   expect tab.value("Float in reais") == "200" and not tab.screen().contains("isn't valid")
 }
@@ -88,7 +71,7 @@ test "in any language, the float becomes just what was typed, or stays and is to
       expect total(tab) == reais and not tab.is_visible(css(".refusal"))
     } else {
       expect counts(tab) == before
-      expect tab.texts(css(".refusal")) == ["Enter whole reais, from 1 to 2000."]
+      expect tab.texts(css(".refusal")) == [out_of_range]
     }
 
     expect tab.value("Float in reais") == "{total(tab)}"
@@ -179,7 +162,7 @@ test "floats in a row are worked out from the first mix, even after a refusal" {
   expect text(tab, ".refusal") == "R$ 40 can't be made with those compartments locked."
   expect counts(tab) == at_ninety
   set_amount(tab, "12,5")
-  expect text(tab, ".refusal") == "Enter whole reais, from 1 to 2000." and counts(tab) == at_ninety
+  expect text(tab, ".refusal") == out_of_range and counts(tab) == at_ninety
   set_amount(tab, "350")
   expect counts(tab) == [4, 2, 2, 2, 2, 16, 6, 8, 4, 1]
   set_amount(tab, "200")
