@@ -137,6 +137,14 @@ test "half a roll goes up" {
   expect counts(tab) == [3, 1, 1, 1, 1, 10, 4, 5, 2, 1]
 }
 
+test "of two counts that are as near, a new float takes the lower" {
+  tab = open_tab("/")
+
+  // The scaled counts are the bank's, but three R$ 5 notes can't be kept.
+  set_amount(tab, "195")
+  expect counts(tab) == [2, 1, 1, 1, 1, 8, 2, 4, 2, 1]
+}
+
 test "if the unlocked compartments held nothing, the extra goes to the large notes" {
   tab = open_tab("/")
   tab.click("Coins first")
@@ -218,6 +226,13 @@ test "what leaves the drawer and the locks as they are doesn't end the row" {
   expect total(tab) == 1
   tab.click("Undo")
   expect tab.is_disabled("Undo")
+}
+
+test "nor does a slider that's set to the stop that it's on" {
+  tab = open_at_ninety()
+  tab.fire_event("5c rolls", "input")
+  set_amount(tab, "200")
+  expect counts(tab) == from_the_bank
 }
 
 test "a search that finds something ends the row" {

@@ -90,3 +90,15 @@ test "a drag that jumps back past its start, to where no stop works, ends where 
   expect counts(tab)[7..9] == [10, 0] and tab.value("R$ 10 notes") == "10"
   expect tab.is_visible("The unlocked compartments can't make up the difference.")
 }
+
+test "a slider starts afresh once the drawer is set, even to the mix that it has" {
+  tab = open_tab("/")
+  tab.type("R$ 50 notes", "4")
+  match each("same float", "another slider") {
+    "same float" => set_amount(tab, "R$ 200")
+    else => tab.fire_event("5c rolls", "input")
+  }
+
+  tab.type("R$ 50 notes", "1")
+  expect counts(tab) == [0, 0, 0, 0, 0, 0, 0, 1, 7, 1]
+}

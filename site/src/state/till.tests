@@ -17,6 +17,17 @@ test "a preset keeps the amount, and clears the locks" {
   expect not tab.is_disabled("R$ 50 notes")
 }
 
+test "Undo brings back a lock that a preset cleared, and then takes back the lock" {
+  tab = open_tab("/")
+  lock(tab, ["R$ 50"])
+  tab.click("Even split")
+  expect not tab.is_disabled("R$ 50 notes")
+  tab.click("Undo")
+  expect counts(tab) == from_the_bank and tab.is_disabled("R$ 50 notes")
+  tab.click("Undo")
+  expect not tab.is_disabled("R$ 50 notes") and tab.is_disabled("Undo")
+}
+
 test "Undo takes back a whole slide at a time, and a preset pressed twice is one step" {
   tab = open_tab("/")
   expect tab.is_disabled("Undo")
@@ -44,6 +55,17 @@ test "a slider that's moved and brought back leaves nothing to undo" {
   for rolls in ["3", "2"] { tab.type("50c rolls", rolls) }
   tab.click("Undo")
   expect counts(tab) == from_the_bank
+}
+
+test "so does a run of keys that goes to both ends and back" {
+  set_time_limit(120s)
+  tab = open_tab("/")
+  tab.press_in("R$ 50 notes", "end")
+  expect counts(tab) == [0, 0, 0, 0, 0, 0, 0, 0, 0, 4] and week_calls(tab) == "33"
+  tab.press("home")
+  expect counts(tab) == [2, 1, 1, 1, 1, 8, 3, 3, 5, 0]
+  tab.press("up")
+  expect counts(tab) == from_the_bank and tab.is_disabled("Undo")
 }
 
 test "a slide whose first move changes nothing can still be undone" {

@@ -1,7 +1,8 @@
 import test_tabs { BrowserTab, becomes_true, css, open_tab, wait }
 import ../helpers {
   count_of, counts, from_the_bank, grab, lock, open_on_year, point_at_stop, run_to_the_end,
-  set_amount, show_day, text, total, wait_for_the_search, week_calls, year_totals,
+  set_amount, show_day, text, total, wait_for_the_search, wait_for_the_year, week_calls,
+  year_totals,
 }
 
 with test_tabs
@@ -36,6 +37,31 @@ test "the search is for the week that's shown" {
   lock(tab, ["5c", "10c", "25c", "R$ 2", "R$ 5", "R$ 10"])
   run_to_the_end(tab)
   expect tab.has_text(css(".toast"), "fell from 13 to {week_calls(tab)}.")
+}
+
+test "it goes on while another day of the last week is shown" {
+  set_time_limit(120s)
+  tab = open_tab("/")
+  wait_for_the_year(tab)
+  tab.click("Week 52: 16 calls")
+  expect tab.is_disabled("Next week")
+  tab.click("Find a better mix")
+  show_day(tab, :friday)
+  expect tab.is_visible("Stop looking")
+  wait_for_the_search(tab)
+  expect counts(tab) == [2, 3, 2, 2, 1, 41, 6, 1, 1, 0]
+  expect tab.has_text(css(".toast"), "The week's calls fell from 16 to 7.")
+}
+
+test "where it can't lower the calls, it lowers the fistfuls" {
+  set_time_limit(120s)
+  tab = open_tab("/")
+  set_amount(tab, "1000")
+  tab.click("Coins first")
+  expect counts(tab) == [12, 12, 12, 12, 12, 2, 0, 0, 2, 10]
+  run_to_the_end(tab)
+  expect counts(tab) == [12, 12, 12, 12, 12, 2, 20, 10, 7, 4]
+  expect tab.is_visible("The calls are the same, but fistfuls of change fell from 27 to 0.")
 }
 
 test "it says so when it finds nothing" {

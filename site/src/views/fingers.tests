@@ -2,9 +2,9 @@
 import random { Rng }
 import test_tabs { BoundingBox, BrowserTab, css }
 import ../helpers {
-  Device, Spot, count_of, counts, far_end, from_the_bank, middle_of_piece, move_finger, open_on,
-  piece_of, put_finger, scrolled, set_amount, slider_of, stroke, swipe_up, wait_for_the_search,
-  year_totals,
+  Device, Spot, count_of, counts, far_end, from_the_bank, lock, middle_of_piece, move_finger,
+  open_on, piece_of, put_finger, scrolled, set_amount, slider_of, stroke, swipe_up,
+  wait_for_the_search, year_totals,
 }
 import ../rules/mix { compartments }
 import ../rules/money { Denomination }
@@ -56,6 +56,27 @@ test "a note that's held off its middle and dragged for two stops moves two stop
   expect counts(tab) == [2, 1, 1, 1, 1, 8, 3, 5, 4, 0] and year_totals(tab).starts_with("797 | ")
   tab.click("Undo")
   expect is_as_it_opened(tab)
+}
+
+test "a note that's dragged and brought back leaves nothing to undo" {
+  set_time_limit(120s)
+  tab = open_on(:phone)
+  note = middle_of_piece(tab, :note_20)
+  put_finger(tab, note)
+  move_finger(tab, note.moved(33.0, 0.0))
+  expect counts(tab) == [2, 1, 1, 1, 1, 8, 3, 5, 4, 0]
+  move_finger(tab, note)
+  tab.finger_up()
+  expect is_as_it_opened(tab)
+}
+
+test "a finger doesn't move a locked note, and isn't refused" {
+  set_time_limit(120s)
+  tab = open_on(:phone)
+  lock(tab, ["R$ 20"])
+  note = middle_of_piece(tab, :note_20)
+  stroke(tab, [note, note.moved(60.0, 0.0)])
+  expect counts(tab) == from_the_bank and not tab.is_visible(css(".refusal"))
 }
 
 test "a swipe and a touch don't end a row of floats" {
