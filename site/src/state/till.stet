@@ -5,6 +5,7 @@ import extra/undo { History }
 import ../rules/amount { read_amount }
 import ../rules/mix { Mix, Packs, Preset }
 import ../rules/money { Denomination }
+import ./refusals
 
 pub const usual_amount = 200
 
@@ -37,15 +38,6 @@ var amount_start: Mix? = none
 
 var history = History<Setup>.new()
 
-// `slider` is the one that was moved, or none for the float's box.
-pub data Refusal { reason: Text, slider: Denomination?, is_from_before_search: Bool = false }
-
-// Why the last thing that was asked for couldn't be done, if it couldn't.
-pub var refusal: Refusal? = none
-
-// It tells a refusal from the same one again.
-pub var times_refused = 0
-
 pub live mix = @setup.value.mix
 pub live locked = @setup.value.locked
 pub live is_unreadable = @setup.is_unreadable
@@ -64,6 +56,8 @@ pub fn release(kind: Denomination) {
 
 pub fn forget_grab(kind: Denomination) { @grabbed_at.swap_remove(kind) }
 
+pub fn forget_grabs() { @grabbed_at.clear() }
+
 // A drag's step lasts until it's released. Its first move can come before another slider's blur.
 pub fn end_step() {
   if @step_start is some(step) and not @grabbed_at.has(step.kind) { @step_start = none }
@@ -75,7 +69,7 @@ pub fn slide(kind: Denomination, to: Packs) {
 
   // A quick drag can jump back past where it began, which is then the nearest stop that works.
   if @mix.packs_of(kind) != from { _ = try_slide(kind, from, from) }
-  refuse("The unlocked compartments can't make up the difference.", slider: kind)
+  refusals.refuse("The unlocked compartments can't make up the difference.", slider: kind)
 }
 
 fn try_slide(kind: Denomination, from: Packs, to: Packs) -> Bool {
@@ -96,13 +90,13 @@ fn continued(begun: Start?, kind: Denomination) -> Start {
 
 pub fn set_amount(typed: Str) {
   amount = read_amount(typed) else {
-    refuse("Enter whole reais, from 1 to 2000.")
+    refusals.refuse("Enter whole reais, from 1 to 2000.")
     return
   }
 
   start = @amount_start else @mix
   resized = start.with_amount(amount, @locked) else {
-    refuse("R$ {amount} can't be made with those compartments locked.")
+    refusals.refuse("R$ {amount} can't be made with those compartments locked.")
     return
   }
 
@@ -110,27 +104,14 @@ pub fn set_amount(typed: Str) {
   @amount_start = start
 }
 
-fn refuse(reason: Str, slider: Denomination? = none) {
-  @refusal = Refusal { reason, slider }
-  @times_refused += 1
-}
-
 pub fn toggle_lock(kind: Denomination) {
   others = @locked.filter(other => other != kind)
   change_to(Setup { mix: @mix, locked: if @locked.has(kind) { others } else { others + [kind] } })
 }
 
-pub fn begin_search() {
-  // A press whose release was never heard mustn't hold up the search.
-  @grabbed_at.clear()
-  if edit @refusal is some(refusal) { refusal.is_from_before_search = true }
-}
-
-// What's refused while a search runs stays, or it would be gone before it could be read.
+// It leaves the refusal to the search, which knows whether that came while it ran.
 pub fn take_from_search(found: Mix, is_new_step: Bool) {
-  kept = if @refusal?.is_from_before_search == false { @refusal } else { none }
-  adjust(found, is_new_step)
-  @refusal = kept
+  set(Setup { mix: found, locked: @locked }, is_new_step)
 }
 
 // Takes a mix that was worked out with the locks in mind, and so keeps them.
@@ -149,14 +130,18 @@ pub fn undo() {
 // Undo mustn't erase what another tab has done, and a refusal was about the drawer that's gone.
 fn forget_history() {
   (@slide_start, @step_start, @amount_start) = (none, none, none)
-  @refusal = none
+  refusals.clear()
   @history.clear()
 }
 
 fn change_to(next: Setup, is_new_step: Bool = true) {
+  refusals.clear()
+  set(next, is_new_step)
+}
+
+fn set(next: Setup, is_new_step: Bool) {
   if is_new_step and next != @setup.value { @history.record(@setup.value) }
   if next != @setup.value { @amount_start = none }
   (@slide_start, @step_start) = (none, none)
-  @refusal = none
   @setup.set(next)
 }

@@ -6,6 +6,7 @@ import ../rules/money { Denomination }
 import ../rules/ranking { Score }
 import ../rules/tuner { OneWeek, Tuner, WholeYear }
 import ./judging { Span }
+import ./refusals
 import ./shop
 import ./till
 
@@ -14,7 +15,8 @@ const swaps_a_frame = 4
 pub action improve() {
   skip if running
 
-  till.begin_search()
+  // A press whose release was never heard mustn't hold up the search.
+  till.forget_grabs()
   if judging.is_by_year { await improve_the_year() } else { await improve_the_week() }
 }
 
@@ -27,6 +29,7 @@ task stop_when_the_switch_moves {
 fn improve_the_week() {
   var tuner = Tuner(till.mix, till.locked, OneWeek { purchases: shop.purchases })
   (start, first_score, locked, week) = (till.mix, tuner.score, till.locked, shop.week_number)
+  earlier_refusals = refusals.count
   while not tuner.is_done() {
     _ = await Window.next_frame()
     if is_overruled(tuner.best, locked) or shop.week_number != week { return }
@@ -35,7 +38,7 @@ fn improve_the_week() {
     if till.is_held { continue }
 
     for _ in 0..swaps_a_frame { tuner.step() }
-    put_in_drawer(tuner.best, start)
+    put_in_drawer(tuner.best, start, earlier_refusals)
   }
 
   toasts.show(outcome(:week, first_score, tuner.score), duration: 8s)
@@ -43,7 +46,7 @@ fn improve_the_week() {
 
 // One swap takes several frames to judge, so each is tried in a worker.
 fn improve_the_year() {
-  (start, locked) = (till.mix, till.locked)
+  (start, locked, earlier_refusals) = (till.mix, till.locked, refusals.count)
   var tuner = await worker.run(() => Tuner(start, locked, WholeYear {})) else return give_up()
   first_score = tuner.score
   while not tuner.is_done() {
@@ -53,7 +56,7 @@ fn improve_the_year() {
     // A slider may have been grabbed, or the drawer changed, while the worker was busy.
     await until not till.is_held or is_overruled(before.best, locked)
     if is_overruled(before.best, locked) { return }
-    put_in_drawer(tuner.best, start)
+    put_in_drawer(tuner.best, start, earlier_refusals)
   }
 
   toasts.show(outcome(:year, first_score, tuner.score), duration: 8s)
@@ -70,8 +73,12 @@ fn is_overruled(left: Mix, locked: [Denomination]) -> Bool {
 }
 
 // A whole search is one step to undo.
-fn put_in_drawer(best: Mix, start: Mix) {
-  if best != till.mix { till.take_from_search(best, is_new_step: till.mix == start) }
+fn put_in_drawer(best: Mix, start: Mix, earlier_refusals: Int) {
+  if best == till.mix { return }
+  till.take_from_search(best, is_new_step: till.mix == start)
+
+  // What's refused while a search runs stays, or it would be gone before it could be read.
+  if refusals.count == earlier_refusals { refusals.clear() }
 }
 
 fn give_up() {

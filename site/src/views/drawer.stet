@@ -2,6 +2,7 @@ import icons { Icon }
 import ../rules/mix { Preset, compartments }
 import ../rules/money { Denomination, reais_text }
 import ../state/judging
+import ../state/refusals
 import ../state/shop
 import ../state/till
 import ../state/tuning
@@ -32,7 +33,7 @@ pub view Drawer() {
       }
     </p>
     <Keys/>
-    if till.refusal is some(refusal) { <Reason refusal={refusal}/> }
+    if refusals.shown is some(refusal) { <Reason refusal={refusal}/> }
   </section>
 }
 

@@ -1,7 +1,7 @@
 import page { Window }
 import widgets/floating { Placement }
 import widgets/toasts
-import ../state/till { Refusal }
+import ../state/refusals { Refusal }
 
 // Why a float or a slide was refused, beside the box or the slider. It floats, so it shifts
 // nothing.
@@ -18,7 +18,7 @@ pub view Reason(refusal: Refusal) {
   // A control that has been scrolled away still takes keys, and the box is read as the focus
   // leaves.
   task tell_if_out_of_sight {
-    restart on till.times_refused
+    restart on refusals.count
 
     box = page.rect(@control) else return
     (_, window_height) = Window.size()
