@@ -1,9 +1,9 @@
-// The mix that's in the drawer, which is kept in the browser.
+// The mix that's in the drawer, which is kept in the browser, and Undo. `change_to` says what each
+// change ends.
 import json { Json }
 import storage
 import extra/undo { History }
-import ../rules/amount { read_amount }
-import ../rules/mix { Mix, Packs, Preset }
+import ../rules/mix { Mix, Preset }
 import ../rules/money { Denomination }
 import ./refusals
 
@@ -15,26 +15,17 @@ Setup is Json
 live setup = storage.slot(
   "till",
   Setup { mix: Preset.bank.mix(usual_amount) },
-  on.outside_change: forget_history(),
+  on.outside_change: start_afresh(),
 )
 
-// The mix from before some moves of one slider.
-data Start { kind: Denomination, mix: Mix }
+// Moves of one slider, which began at the mix `first`. The drag or the run of keys that's under way
+// began at `step_start`.
+pub data Slides { kind: Denomination, first: Mix, step_start: Mix }
 
-// Each move of one slider is worked out from the mix that it started with, even in a later drag. So
-// sliding back puts everything back, and odd notes don't pile up on the way.
-var slide_start: Start? = none
+// What set the drawer. A slider and a row of floats each carry the mix that they began with.
+pub type Cause = slides(Slides) | floats(first: Mix) | search | other
 
-// Where the drag or the run of keys that's under way began. It's one step to undo.
-var step_start: Start? = none
-
-// The stop at which each slider that's being dragged was grabbed. A drag counts from there, or a
-// slider held between two stops would jump back and forth.
-var grabbed_at = Map<Denomination, Packs>()
-
-// Each of several floats in a row is worked out from the mix before the first, so that rounding
-// doesn't wear that mix away.
-var amount_start: Mix? = none
+pub var last_cause = Cause.other
 
 var history = History<Setup>.new()
 
@@ -42,106 +33,47 @@ pub live mix = @setup.value.mix
 pub live locked = @setup.value.locked
 pub live is_unreadable = @setup.is_unreadable
 pub live can_undo = @history.can_undo()
-pub live is_held = not @grabbed_at.is_empty()
-
-pub fn grab(kind: Denomination) {
-  release(kind)
-  @grabbed_at[kind] = @mix.packs_of(kind)
-}
-
-pub fn release(kind: Denomination) {
-  forget_grab(kind)
-  end_step()
-}
-
-pub fn forget_grab(kind: Denomination) { @grabbed_at.swap_remove(kind) }
-
-pub fn forget_grabs() { @grabbed_at.clear() }
-
-// A drag's step lasts until it's released. Its first move can come before another slider's blur.
-pub fn end_step() {
-  if @step_start is some(step) and not @grabbed_at.has(step.kind) { @step_start = none }
-}
-
-pub fn slide(kind: Denomination, to: Packs) {
-  from = @grabbed_at.get(kind) else @mix.packs_of(kind)
-  if try_slide(kind, from, to) { return }
-
-  // A quick drag can jump back past where it began, which is then the nearest stop that works.
-  if @mix.packs_of(kind) != from { _ = try_slide(kind, from, from) }
-  refusals.refuse("The unlocked compartments can't make up the difference.", slider: kind)
-}
-
-fn try_slide(kind: Denomination, from: Packs, to: Packs) -> Bool {
-  (start, step) = (continued(@slide_start, kind), continued(@step_start, kind))
-  slid = start.mix.slide(kind, from, to, @locked) else return false
-
-  // A step is in the history for just as long as the drawer is away from where the step began.
-  is_recorded = @mix != step.mix
-  if slid == step.mix and is_recorded { undo() } else { adjust(slid, is_new_step: not is_recorded) }
-  (@slide_start, @step_start) = (start, step)
-  true
-}
-
-// Keeps a start that's this slider's, and otherwise starts from the drawer as it is.
-fn continued(begun: Start?, kind: Denomination) -> Start {
-  if begun is some(start) and start.kind == kind { start } else { Start { kind, mix: @mix } }
-}
-
-pub fn set_amount(typed: Str) {
-  amount = read_amount(typed) else {
-    refusals.refuse("Enter whole reais, from 1 to 2000.")
-    return
-  }
-
-  start = @amount_start else @mix
-  resized = start.with_amount(amount, @locked) else {
-    refusals.refuse("R$ {amount} can't be made with those compartments locked.")
-    return
-  }
-
-  adjust(resized)
-  @amount_start = start
-}
-
-pub fn toggle_lock(kind: Denomination) {
-  others = @locked.filter(other => other != kind)
-  change_to(Setup { mix: @mix, locked: if @locked.has(kind) { others } else { others + [kind] } })
-}
-
-// It leaves the refusal to the search, which knows whether that came while it ran.
-pub fn take_from_search(found: Mix, is_new_step: Bool) {
-  set(Setup { mix: found, locked: @locked }, is_new_step)
-}
 
 // Takes a mix that was worked out with the locks in mind, and so keeps them.
-fn adjust(adjusted: Mix, is_new_step: Bool = true) {
-  change_to(Setup { mix: adjusted, locked: @locked }, is_new_step)
+pub fn adjust(adjusted: Mix, cause: Cause, is_new_step: Bool = true) {
+  change_to(Setup { mix: adjusted, locked: @locked }, cause, is_new_step)
 }
 
 // Replaces the whole mix, so the locks go too.
-pub fn load(loaded: Mix) { change_to(Setup { mix: loaded }) }
+pub fn load(loaded: Mix) { change_to(Setup { mix: loaded }, :other) }
 
-pub fn undo() {
+pub fn toggle_lock(kind: Denomination) {
+  others = @locked.filter(other => other != kind)
+  toggled = if @locked.has(kind) { others } else { others + [kind] }
+  change_to(Setup { mix: @mix, locked: toggled }, :other)
+}
+
+pub fn undo(cause: Cause = :other) {
   var earlier = copy @setup.value
-  if @history.undo(edit earlier) { change_to(earlier, is_new_step: false) }
+  if @history.undo(edit earlier) { change_to(earlier, cause, is_new_step: false) }
 }
 
-// Undo mustn't erase what another tab has done, and a refusal was about the drawer that's gone.
-fn forget_history() {
-  (@slide_start, @step_start, @amount_start) = (none, none, none)
-  refusals.clear()
-  @history.clear()
+// The slider's next move will be a new step.
+pub fn end_step() {
+  if @last_cause is :slides(slides) { @last_cause = :slides(Slides { ..slides, step_start: @mix }) }
 }
 
-fn change_to(next: Setup, is_new_step: Bool = true) {
-  refusals.clear()
-  set(next, is_new_step)
-}
+fn change_to(next: Setup, cause: Cause, is_new_step: Bool = true) {
+  is_changed = next != @setup.value
+  if is_new_step and is_changed { @history.record(@setup.value) }
 
-fn set(next: Setup, is_new_step: Bool) {
-  if is_new_step and next != @setup.value { @history.record(@setup.value) }
-  if next != @setup.value { @amount_start = none }
-  (@slide_start, @step_start) = (none, none)
+  // Each cause ends the one before, except that only a real change ends a row of floats.
+  if is_changed or @last_cause is not :floats(_) { @last_cause = cause }
+
+  // The search clears a refusal itself, unless that came while it ran.
+  if cause != :search { refusals.clear() }
   @setup.set(next)
+}
+
+// Another tab has set the drawer. Undo mustn't erase that, and all the rest was about the drawer
+// that's gone.
+fn start_afresh() {
+  @history.clear()
+  @last_cause = :other
+  refusals.clear()
 }

@@ -3,14 +3,14 @@ import random { Rng }
 import test_tabs { BrowserTab, css, open_tab }
 import ../helpers {
   Spot, count_of, counts, depth_of, drag, from_the_bank, lock, middle_of_piece, move_finger,
-  open_on, point_at_stop, put_finger, slider_of, stop_of, total, week_calls,
+  open_on, point_at_stop, set_amount, put_finger, slider_of, stop_of, total, week_calls,
 }
 
 with test_tabs
 
 test "a preset keeps the amount, and clears the locks" {
   tab = open_tab("/")
-  helpers.set_amount(tab, "300")
+  set_amount(tab, "300")
   tab.click("Lock R$ 50")
   tab.click("Coins first")
   expect counts(tab) == [12, 12, 12, 8, 6, 2, 0, 0, 0, 0]
@@ -43,7 +43,7 @@ test "Undo takes back a whole slide at a time, and a preset pressed twice is one
 test "a change in another tab isn't lost to a slide or an Undo in this one" {
   tab = open_tab("/")
   tab.type("50c rolls", "2")
-  helpers.set_amount(open_tab("/"), "300")
+  set_amount(open_tab("/"), "300")
   expect tab.is_disabled("Undo")
   tab.type("50c rolls", "3")
   expect total(tab) == 300
@@ -164,7 +164,7 @@ test "Undo goes back through the drawer that each control left, and each press c
     control = others[rng.below(others.size)]
     match control {
       "preset" => tab.click(Preset.all[rng.below(Preset.all.size)].label)
-      "amount" => helpers.set_amount(tab, ["40", "200", "300"][rng.below(3)])
+      "amount" => set_amount(tab, ["40", "200", "300"][rng.below(3)])
       "lock" => lock(tab, [["50c", "R$ 50"][rng.below(2)]])
       "Undo" => if trail.size > 1 {
         tab.click("Undo")
@@ -262,7 +262,7 @@ test "random moves keep the total and the locks, and can all be undone" {
         tab.click(Preset.all[rng.below(Preset.all.size)].label)
         locks.clear()
       }
-      1..=2 => helpers.set_amount(tab, "{rng.between(1, 2_000)}")
+      1..=2 => set_amount(tab, "{rng.between(1, 2_000)}")
       3..=4 => {
         lock(tab, [kind.label])
         if locks.has(kind) { locks.swap_remove(kind) } else { locks.add(kind) }

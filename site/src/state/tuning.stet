@@ -8,6 +8,7 @@ import ../rules/tuner { OneWeek, Tuner, WholeYear }
 import ./judging { Span }
 import ./refusals
 import ./shop
+import ./sliders
 import ./till
 
 const swaps_a_frame = 4
@@ -16,7 +17,7 @@ pub action improve() {
   skip if running
 
   // A press whose release was never heard mustn't hold up the search.
-  till.forget_grabs()
+  sliders.forget_grabs()
   if judging.is_by_year { await improve_the_year() } else { await improve_the_week() }
 }
 
@@ -35,7 +36,7 @@ fn improve_the_week() {
     if is_overruled(tuner.best, locked) or shop.week_number != week { return }
 
     // It waits while a slider is held, so that Undo can give back the drawer from before the drag.
-    if till.is_held { continue }
+    if sliders.is_held { continue }
 
     for _ in 0..swaps_a_frame { tuner.step() }
     put_in_drawer(tuner.best, start, earlier_refusals)
@@ -54,7 +55,7 @@ fn improve_the_year() {
     tuner = await worker.run(() => stepped(before)) else return give_up()
 
     // A slider may have been grabbed, or the drawer changed, while the worker was busy.
-    await until not till.is_held or is_overruled(before.best, locked)
+    await until not sliders.is_held or is_overruled(before.best, locked)
     if is_overruled(before.best, locked) { return }
     put_in_drawer(tuner.best, start, earlier_refusals)
   }
@@ -75,7 +76,7 @@ fn is_overruled(left: Mix, locked: [Denomination]) -> Bool {
 // A whole search is one step to undo.
 fn put_in_drawer(best: Mix, start: Mix, earlier_refusals: Int) {
   if best == till.mix { return }
-  till.take_from_search(best, is_new_step: till.mix == start)
+  till.adjust(best, :search, is_new_step: till.mix == start)
 
   // What's refused while a search runs stays, or it would be gone before it could be read.
   if refusals.count == earlier_refusals { refusals.clear() }

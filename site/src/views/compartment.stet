@@ -3,6 +3,7 @@ import icons { Icon }
 import page
 import ../rules/grip { Grip, Lie }
 import ../rules/money { Denomination, reais_text }
+import ../state/sliders
 import ../state/till
 import ./piece { Piece }
 
@@ -28,18 +29,18 @@ pub view Compartment(kind: Denomination) {
 
   fn press(event: PointerEvent) {
     if event.button != 0 or @is_disabled { return }
-    if not is_finger(event) { return till.grab(kind) }
+    if not is_finger(event) { return sliders.grab(kind) }
 
     // Otherwise the browser would pass the press on as the mouse's.
     event.prevent_default()
     @grip = grip_at(kind, event) else return
-    till.grab(kind)
+    sliders.grab(kind)
   }
 
   fn follow(event: PointerEvent) {
     if edit @grip is some(grip) and grip.finger == event.id and not @is_disabled {
       stop = grip.follow(event.client_x, event.client_y, @most) else return
-      if stop != @packs { till.slide(kind, stop) }
+      if stop != @packs { sliders.slide(kind, stop) }
     }
   }
 
@@ -49,7 +50,7 @@ pub view Compartment(kind: Denomination) {
 
   fn let_go() {
     @grip = none
-    till.release(kind)
+    sliders.release(kind)
   }
 
   fn notice_touches(handle: EventHandle) {
@@ -82,9 +83,9 @@ pub view Compartment(kind: Denomination) {
         on.touchend.prevent={notice_touches(event.handle)}
         on.touchcancel={notice_touches(event.handle)}
         // The slider doesn't hear every release, so a key mustn't count from an old grab.
-        on.keydown={if sliding_keys.has(event.key) { till.forget_grab(kind) }}
-        on.blur={till.end_step()}
-        on.input={if not @is_touched { till.slide(kind, value) }}
+        on.keydown={if sliding_keys.has(event.key) { sliders.forget_grab(kind) }}
+        on.blur={sliders.end_step_unless_held()}
+        on.input={if not @is_touched { sliders.slide(kind, value) }}
       />
     </div>
     <span class="packs">{@packs_text}</span>

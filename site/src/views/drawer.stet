@@ -1,6 +1,7 @@
 import icons { Icon }
 import ../rules/mix { Preset, compartments }
 import ../rules/money { Denomination, reais_text }
+import ../state/floats
 import ../state/judging
 import ../state/refusals
 import ../state/shop
@@ -15,7 +16,7 @@ pub view Drawer() {
       <label>
         "Float in reais"
         // The value is text, since Stet wouldn't read a number as Brazilian money.
-        <input inputmode="numeric" value="{till.mix.amount}" on.change={till.set_amount(value)}/>
+        <input inputmode="numeric" value="{till.mix.amount}" on.change={floats.enter(value)}/>
       </label>
       <CallCounter label="{shop.day.short_label()} calls" calls={shop.today.call_count()}/>
       <CallCounter label="Week's calls" calls={shop.week.sum(day => day.call_count())}/>
