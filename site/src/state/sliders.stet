@@ -10,6 +10,10 @@ var grabbed_at = Map<Denomination, Packs>()
 
 pub live is_held = not @grabbed_at.is_empty()
 
+pub fn can_move(kind: Denomination) -> Bool {
+  not till.locked.has(kind) and till.mix.most_of(kind) > 0
+}
+
 pub fn grab(kind: Denomination) {
   release(kind)
   @grabbed_at[kind] = till.mix.packs_of(kind)

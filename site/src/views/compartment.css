@@ -49,6 +49,7 @@
   height: var(--handle);
 }
 
+/* The class on the Slider brings these rules to its input. */
 input {
   position: absolute;
   inset: 0;

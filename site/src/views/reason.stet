@@ -2,12 +2,13 @@ import page { Window }
 import widgets/floating { Placement }
 import widgets/toasts
 import ../state/refusals { Refusal }
+import ./compartment { selector_of }
 
 // Why a float or a slide was refused, beside the box or the slider. It floats, so it shifts
 // nothing.
 pub view Reason(refusal: Refusal) {
   live control: Text = if refusal.slider is some(kind) {
-    ".compartment.money-{kind.name} .well"
+    selector_of(kind, :well)
   } else {
     ".display input"
   }
