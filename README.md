@@ -151,6 +151,7 @@ What's stored is checked each time that it's read. It counts as damaged if a mix
 
 - If you leave a bad float without Enter, by pressing a preset or the search's button, its reason can go before it's read.
 - A swipe from the chart's time slider can move the playhead.
+- On Year, if you press a key on a slider that you're holding, a waiting search can make one more move before the key stops it.
 - The bells of calls that are close together overlap, so one can hide another. The count above the chart has them all.
 - High contrast hides the sliders' wells and the year's bars. Their figures still show.
 - The year is worked out in workers, which need WebAssembly. If the browser has none, or a worker can't be loaded, the year's search stops, and the page keeps saying that it's trying again for the figures. All that goes by the week still works.

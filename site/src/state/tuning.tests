@@ -106,6 +106,24 @@ test "after a drag that interrupts it, Undo gives the drawer that was there at t
   expect counts(tab) == at_the_press
 }
 
+test "so it does after a key that's pressed on the held slider" {
+  set_time_limit(120s)
+  tab = open_tab("/")
+  tab.set_frame_rate(4)
+
+  // From nothing but fifties, one of these presses comes just before a swap that helps.
+  tab.type("R$ 50 notes", "4")
+  tab.click("Find a better mix")
+  wait(250ms * each(0..4))
+  tab.fire_event("5c rolls", "pointerdown")
+  at_the_press = counts(tab)
+  wait(1s)
+  tab.press_in("5c rolls", "up")
+  expect count_of(tab, :coin_5) > at_the_press[0]
+  tab.click("Undo")
+  expect counts(tab) == at_the_press
+}
+
 test "it goes on after a press that moves nothing" {
   tab = open_tab("/")
   tab.click("Find a better mix")
