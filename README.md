@@ -162,7 +162,7 @@ What's stored is checked each time that it's read. It counts as damaged if a mix
     stet prove          # proves the claims
     stet release        # writes the site to site/dist
 
-In site/src, rules has the types and plain functions, state has the vars, and views has the markup and its styles. Making change and fitting a mix are the same search, in rules/search.stet, and rules/proofs has the lemmas that tie it to a mix. Every change to the drawer goes through `change_to` in state/till.stet, which says what that change ends. The mouse and the keys work the browser's own sliders, in views/slider.stet, and views/fingers.stet follows a finger.
+In site/src, rules has the types and plain functions, state has the vars, and views has the markup and its styles. rules/mix.stet has the mix itself, and its parts in rules/mix have the ways to make and change one. Making change and fitting a mix are the same search, in rules/search.stet, and rules/proofs has the lemmas that tie it to a mix. Every change to the drawer goes through `change_to` in state/till.stet, which says what that change ends. The mouse and the keys work the browser's own sliders, in views/slider.stet, and views/fingers.stet follows a finger.
 
 The workers run rules/heavy.stet, which is built as Wasm from the same code that replays a day. In Chromium on a four-core machine, a mix's year takes about 50 ms, 30 saved mixes take a second and a half, and the year's search from the bank's mix takes about 15 seconds.
 
