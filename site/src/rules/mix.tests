@@ -72,6 +72,11 @@ test "a lock that was stored twice has its money taken off once" {
     == [6, 2, 2, 2, 2, 20, 12, 10, 6, 2, 0, 0]
 }
 
+test "a swap is rounded down to whole packs, and is refused if the two sides then differ" {
+  expect start.with_swap(:note_10, :coin_50, 1_500)?.packs == [3, 1, 1, 2, 1, 10, 6, 4, 3, 2, 0, 0]
+  expect start.with_swap(:note_10, :note_5, 1_500) is none
+}
+
 test "a stored mix that doesn't add up isn't loaded" {
   expect json.try_decode<Mix>(json.encode(start)) == start
   expect json.try_decode<Mix>(json.encode(start).replace("300", "301")) is none

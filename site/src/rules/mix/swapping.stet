@@ -1,8 +1,9 @@
 // The move that the search for a better mix is made of.
 part of mix
 
-// Moves this much money from one compartment to another. Returns none unless it's in whole packs,
-// and is there to take, and fits.
+// Moves money from one compartment to another. Each rounds `worth` down to its own whole packs, so
+// R$ 15 from tens to 50c rolls moves R$ 10. Returns none unless the two come to the same money, and
+// that's there to take, and fits.
 pub fn Mix.with_swap(self, from: Denomination, to: Denomination, worth: Int) -> Mix? {
   claim if result is some(mix) {
     mix.amount == @amount and every kind: Denomination {
