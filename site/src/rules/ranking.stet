@@ -57,9 +57,6 @@ pub spec fn is_tie(score: Score, other: Score) -> Bool {
 pub fn Score.beats(self, other: Score) -> Bool {
   claim result == is_better(self, other)
 
-  // Fistfuls only ever settle a tie.
-  claim if @calls() != other.calls() { result == (@calls() < other.calls()) }
-
   (@calls(), @fistfuls) < (other.calls(), other.fistfuls)
 }
 
@@ -76,6 +73,22 @@ pub spec fn is_in_order(standings: [Standing]) -> Bool {
   }
 }
 
+// Standings that tie are in the order that they have in `given`. `entry_of` gives each one's entry
+// there.
+pub spec fn ties_follow<T: Equal>(
+  standings: [Standing],
+  given: [T],
+  entry_of: fn(Standing) -> T,
+) -> Bool {
+  every later in 0..standings.size {
+    every earlier in 0..later {
+      if is_tie(standings[earlier].score, standings[later].score) {
+        appears_before(given, entry_of(standings[earlier]), entry_of(standings[later]))
+      }
+    }
+  }
+}
+
 // Best first. Mixes that tie stay in the order that they were saved in.
 pub fn rank(mixes: [SavedMix], week: [List<Purchase>]) -> List<Standing> {
   // Every mix is there once, and is scored on the same purchases as the others.
@@ -84,32 +97,18 @@ pub fn rank(mixes: [SavedMix], week: [List<Purchase>]) -> List<Standing> {
     score: Score.of(saved.mix, week),
   }))
 
-  claim every at in 1..result.size { result[at - 1].score.calls() <= result[at].score.calls() }
-
   // No mix is listed below one that it beats.
   claim is_in_order(result)
 
   // Of two that tie, the one that was saved first is listed first.
-  claim every later in 0..result.size {
-    every earlier in 0..later {
-      if is_tie(result[earlier].score, result[later].score) {
-        appears_before(mixes, result[earlier].saved, result[later].saved)
-      }
-    }
-  }
+  claim ties_follow(result, mixes, standing => standing.saved)
 
   best_first(mixes.map(saved => Standing { saved, score: Score.of(saved.mix, week) }))
 }
 
 pub fn best_first(standings: [Standing]) -> List<Standing> {
   claim is_permutation(result, standings) and is_in_order(result)
-  claim every later in 0..result.size {
-    every earlier in 0..later {
-      if is_tie(result[earlier].score, result[later].score) {
-        appears_before(standings, result[earlier], result[later])
-      }
-    }
-  }
+  claim ties_follow(result, standings, standing => standing)
 
   standings.sorted_by(standing => (standing.score.calls(), standing.score.fistfuls))
 }

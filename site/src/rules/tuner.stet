@@ -57,12 +57,7 @@ pub data WholeYear {}
 
 pub WholeYear is Judge {
   fn score(self, mix: Mix) -> Score {
-    // It has the calls and the fistfuls of that mix's 52 weeks.
-    claim any year: Year {
-      year.mix == mix
-        and result.daily_calls.sum() == year.weeks.sum(week => week.daily_calls.sum())
-        and result.fistfuls == year.weeks.sum(week => week.fistfuls)
-    }
+    claim any year: Year { year.mix == mix and year.adds_up_to(result) }
 
     Year.of(mix).score()
   }

@@ -2,7 +2,7 @@
 import ./customers { Day, WeekNumber, week_of_purchases }
 import ./heavy { weekly_scores }
 import ./mix { Mix }
-import ./ranking { SavedMix, Score, Standing, best_first, is_in_order, is_tie }
+import ./ranking { SavedMix, Score, Standing, best_first, is_in_order, ties_follow }
 
 // A year carries its mix, so that its figures can't be taken for another's.
 pub type Year { pub readonly mix: Mix, pub readonly weeks: List<Score> }
@@ -25,9 +25,14 @@ pub fn year_of(mix: Mix, known: [Year]) -> Year? {
   known.first_where(year => year.mix == mix)
 }
 
+// The score has the calls and the fistfuls of the year's 52 weeks.
+pub spec fn Year.adds_up_to(self, score: Score) -> Bool {
+  score.daily_calls.sum() == @weeks.sum(week => week.daily_calls.sum())
+    and score.fistfuls == @weeks.sum(week => week.fistfuls)
+}
+
 pub fn Year.score(self) -> Score {
-  claim result.daily_calls.sum() == @weeks.sum(week => week.daily_calls.sum())
-  claim result.fistfuls == @weeks.sum(week => week.fistfuls)
+  claim @adds_up_to(result)
 
   Score.total(@weeks)
 }
@@ -135,13 +140,7 @@ pub fn rank_by_year(mixes: [SavedMix], known: [Year]) -> List<Standing> {
   claim is_in_order(result)
 
   // Of two that tie, the one that was saved first is listed first.
-  claim every later in 0..result.size {
-    every earlier in 0..later {
-      if is_tie(result[earlier].score, result[later].score) {
-        appears_before(mixes, result[earlier].saved, result[later].saved)
-      }
-    }
-  }
+  claim ties_follow(result, mixes, standing => standing.saved)
 
   var standings = List<Standing>()
   for at, saved in mixes {
@@ -170,8 +169,6 @@ spec fn is_known(mix: Mix, known: [Year]) -> Bool {
 
 spec fn has_own_score(standing: Standing, known: [Year]) -> Bool {
   any year in known {
-    year.mix == standing.saved.mix
-      and standing.score.daily_calls.sum() == year.weeks.sum(week => week.daily_calls.sum())
-      and standing.score.fistfuls == year.weeks.sum(week => week.fistfuls)
+    year.mix == standing.saved.mix and year.adds_up_to(standing.score)
   }
 }
