@@ -25,13 +25,13 @@ Stet proves the calculations in site/src/rules for every input. The rules that a
 - Every mix adds up, and a slide or a search keeps its total (`Mix`, `Mix.cash`, `Mix.slide`, `Tuner.step`).
 - No search, new float or slide of another compartment changes a locked one (`Tuner.step`, `Mix.with_amount`, `Mix.slide`).
 - A typed float is read as exactly the amount that it spells, and any other text is refused (`read_amount`).
-- A slider's stop, a new float's scaled counts and the mix that's fitted to them follow their rules, and are refused only when no mix would do. Scaling a mix to its own float gives that very mix, whatever is locked (`Mix.slide`, `Mix.scaled_to`, `Mix.with_amount`).
+- Where a slider stops, how a new float is scaled, and how the compartments make up the difference all follow their rules. A slide, or a float that's in range, is refused only when no mix would do. Scaling a mix to its own float gives that very mix, whatever is locked (`Mix.slide`, `Mix.scaled_to`, `Mix.with_amount`).
 - Each sale follows the rules for change, calls and the safe, and no piece appears or vanishes (`Sale`, `make_change`).
 - Each day opens with the mix, and serves every customer in turn from the drawer that the last one left. A week's score has the calls and fistfuls of those days (`Replay`, `replay_week`, `Score.of`).
-- A year has its own mix's 52 scores, and its totals, its calls in each week and on each day, and its worst day agree with them. Comparing two years counts each week once (`Year` and its methods, `year_of`).
+- A year has its own mix's 52 scores, and its totals, its calls in each week and on each of its 364 days, and its worst day agree with them. Comparing two years counts each week once (`Year` and its methods, `year_of`).
 - Both rankings are in the right order, with fair places. They list each saved mix once with its own score, on Year as soon as that has been worked out (`rank`, `rank_by_year`, `place_of`, `places_are_fair`).
-- The search has every swap, only moves to a better mix, and doesn't end by itself while a swap would help (`swaps`, `Tuner` and its methods, `OneWeek`, `WholeYear`).
-- Saving and deleting touch no other mix, and no mix is saved again. A new name never looks like another, and is the one that was typed unless that looks blank or taken (`Shelf` and its methods).
+- The search has all the swaps that its rule lists, only moves to a better mix, and doesn't end by itself while a swap would help (`swaps`, `Tuner` and its methods, `OneWeek`, `WholeYear`).
+- Saving adds a mix unless it's there already, deleting removes the one that's named, and neither touches another. A new name never looks like another, and is the one that was typed unless that looks blank or taken (`Shelf` and its methods).
 
 A slide, a new float and making change are also proved to finish without crashing, given enough stack and memory. The other proofs hold whenever their calculation finishes.
 
@@ -39,13 +39,13 @@ The rest is only tested:
 
 - The page around the calculations is tested to hand them the right text, mix, locks and week, to go by the switch, and to show their answers.
 - Tests cover dragging, the keys, a locked slider's staying put, Undo, "Put it back", storage, and where and for how long reasons and messages show. They also cover the chart, playback and all else that's drawn, and that the drawer's words fit at fourteen widths from 320 px up.
-- Tests cover which mix each float is scaled from, so getting your first mix back after several floats, with its locks kept, rests on them.
+- Tests cover which mix a new float is scaled from when you enter several. Getting your first mix back, with its locks kept, rests on them.
 - Tests show that the search comes to an end and gives way to you, that the year's figures come at all, and what's shown until they do.
 - Tests pin the made-up purchases by a checksum, the values of the notes and coins, the sizes of the rolls and compartments, and the presets. They also cover which names look alike, and what replaces a blank or taken one.
 - The year's calls for each day of the week, and its days with no call, are one-line sums that their claims only repeat, so they count as tested.
 - Fingers are tested only in Chromium's touch emulation, and not on a real phone or tablet.
 
-Some things were only tried by hand. In that emulation, those are a pen, two fingers on one slider and a touch on a gliding page. The others are how smooth the page stays, what it says if a worker can't be loaded, and that saved mixes outlast a killed browser.
+Some things were only tried by hand. In that emulation, those are a pen, two fingers on one slider and a touch on a gliding page. The others are how smooth the page stays, what it says if the year's calculation can't be loaded, and that saved mixes outlast a killed browser.
 
 ## Rules that must always hold
 
@@ -73,6 +73,18 @@ A locked compartment holds still through a slide or a search, and its own slider
 
 A slider or a new float often asks for counts that don't add up. The page then **fits** a mix to them. It keeps the 5c rolls as near to their count as it can, then the 10c, and so on up, so it's mostly the large notes that take up the difference. A new float, like a slider, takes the lower of two counts that are as near.
 
+### Entering a float
+
+Type whole reais from 1 to 2000, such as "1500", "1.500" or "R$ 1.500,00". The number may begin with zeros, and from a thousand up, a dot may come before its last three digits. "R$" may come first, with a space, a no-break space or neither, and ",00" may come last. Spaces at either end don't count. Anything else leaves the drawer as it was, and is told "Enter whole reais, from 1 to 2000." What you type is never rounded.
+
+A float in that range is refused only when no mix could keep the locks, and so never when nothing is locked.
+
+A new float scales the mix. Each unlocked count is multiplied by the new float and divided by the old one, once the locked money is taken off both. It's rounded to the nearest whole note or roll, with a half going up, and goes no higher than its compartment has room for.
+
+The drawer gets just those counts if they total the float, which is rare. Otherwise a mix is fitted to them, which can leave the notes far from their proportions. At R$ 300, the bank's mix scales to 3, 2, 2, 2, 2 and 12, 5, 6, 3, 2, which is R$ 346, so the notes become 14, 5, 6, 3, 1. If the unlocked compartments held nothing, or one has no more room, the extra goes mostly into large notes in the same way.
+
+Floats that you enter one after another are a **row of floats**, and each is scaled from the mix and the float that you had before the first. A row ends at a reload, or when anything else changes the drawer or a lock, such as Undo, another tab, or a slider that's moved and brought back. It goes on through everything else, such as a save, a refusal or a search that finds nothing.
+
 ### Sliders
 
 A slider ends on the nearest count at which the float can add up, in the direction that it was moved, and the other compartments are fitted to what they held. If there's no such count, the slide is refused, and a drag goes back to where it began.
@@ -83,19 +95,7 @@ A slider's moves are worked out from the mix that it started with, until somethi
 
 A finger or a pen moves a slider only by starting on its note or coin and dragging along the slider. A swipe from anywhere else scrolls the page. On a phone, held either way, the sliders lie flat, so a swipe up or down scrolls even from the note. A finger that lands while the page is still gliding moves no slider.
 
-A finger is only a touch until it has gone over 6 px along an upright slider, or 12 px along a flat one, and further along than across. The note then catches up, and goes as far as the finger does. For a smaller move, go further and come back.
-
-### Entering a float
-
-Type whole reais from 1 to 2000, such as "1500", "1.500" or "R$ 1.500,00". The number may begin with zeros, and from a thousand up, a dot may come before its last three digits. "R$" may come first, with a space, a no-break space or neither, and ",00" may come last. Spaces at either end don't count. Anything else leaves the drawer as it was, and is told "Enter whole reais, from 1 to 2000." What you type is never rounded.
-
-A float in that range is refused only when no mix could keep the locks, and so never when nothing is locked.
-
-A new float scales the mix. Each unlocked count is multiplied by the new float and divided by the old one, once the locked money is taken off both. It's rounded to the nearest whole note or roll, with a half going up, and goes no higher than its compartment has room for. If the unlocked compartments held nothing, their counts stay at zero.
-
-The scaled counts rarely total the float, so a mix is fitted to them, which can leave the notes far from their proportions. At R$ 300, the bank's mix scales to 3, 2, 2, 2, 2 and 12, 5, 6, 3, 2, which is R$ 346, so the notes become 14, 5, 6, 3, 1.
-
-Floats that you enter one after another are a **row of floats**, and each is scaled from the mix and the float that you had before the first. A row ends at a reload, or when anything else changes the drawer or a lock, such as Undo, another tab, or a slider that's moved and brought back. It goes on through everything else, such as a save, a refusal, a touch, a scroll or a search that finds nothing.
+A finger is only a touch until it has gone over 6 px along an upright slider, or 12 px along a flat one, and further along than across. The note then catches up, and goes as far as the finger does. For a smaller move, go further and come back. Neither a touch nor a scroll stops a search, ends a row of floats or is a step for Undo.
 
 ### Refusals and messages
 
@@ -105,7 +105,7 @@ Messages come at the foot of the screen, wherever you've scrolled, and rise clea
 
 ### Undo
 
-Undo takes back one step at a time. Each float that changes the drawer is a step, and so is a whole search, and each drag from press to release. Key presses on one slider are one step together, until the focus leaves it or a drag begins. A drag or a run of keys that leaves the drawer as it found it is no step, and nor is a touch, a scroll or a move of the "Judge by" switch.
+Undo takes back one step at a time. Each float that changes the drawer is a step, and so is a whole search, and each drag from press to release. Key presses on one slider are one step together, until the focus leaves it or a drag begins. A drag or a run of keys that leaves the drawer as it found it is no step, and nor is a move of the "Judge by" switch.
 
 A key that's pressed during a drag is part of that drag's step, but after one that moves the slider, the step also ends if the focus leaves. If something else changes the drawer during a drag, such as another tab, the rest of the drag is a new step.
 
@@ -139,7 +139,7 @@ No two mixes share a name, so a name that's taken gets a number. Extra spaces, i
 
 **Find a better mix** swaps money between compartments, and keeps each swap that helps, until none does. A swap moves R$ 100, 50, 40, 20, 10, 5 or 2 from one unlocked compartment to another, in whole notes and rolls. What it finds needn't be the best mix of all, and on Week it's tuned to that one week. The words beside the button say what it goes by, and a message says how it did.
 
-The search waits while a slider is held, and goes on through a touch or a scroll. It stops, and keeps the best mix so far, if you press "Stop looking", change the drawer or a lock, or move the switch in any tab. On Week it also stops if you show another week.
+The search waits while a slider is held. It stops, and keeps the best mix so far, if you press "Stop looking", change the drawer or a lock, or move the switch in any tab. On Week it also stops if you show another week.
 
 ### What the browser keeps
 
